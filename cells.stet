@@ -1,5 +1,6 @@
 // The array's positions, one by one: which group each is in, and what each group holds.
 import ./forest { Forest }
+import ./mirror { position_at }
 
 // A group's value is kept at its root. A root that has a value is never put under one that has
 // none, so no join moves a value, and rolling back doesn't have to restore any.
@@ -61,6 +62,14 @@ pub fn Cells.join(edit self, first: Int, second: Int) fails Conflict {
     @forest.attach(a, b)
   } else {
     @forest.attach(b, a)
+  }
+}
+
+// Joins two stretches cell by cell, given the places where they start. If that fails, the cells
+// before the conflict stay joined until the caller rolls back.
+pub fn Cells.join_stretches(edit self, first: Int, second: Int, length: Int) fails Conflict {
+  for offset in 0..length {
+    @join(position_at(first + offset, @size()), position_at(second + offset, @size()))
   }
 }
 

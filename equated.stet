@@ -4,6 +4,7 @@
 pub module
 
 import ./cells { Cells }
+import ./mirror
 
 // Positions count from 0. A call that reads requires a position inside the array, as an index does.
 pub type EquatedArray<T: Owned + Equal> { cells: Cells<T> }
@@ -47,8 +48,45 @@ pub fn EquatedArray.values<T: Owned + Equal + Copy>(self) -> List<T?> {
   List.filled_by(@size(), position => @value(position))
 }
 
+// Returns whether a chain of ties connects two positions. Holding equal values doesn't tie them.
+pub fn EquatedArray.are_tied(self, a: Int, b: Int) -> Bool {
+  require 0 <= a < @size(), 0 <= b < @size()
+
+  @cells.root(a) == @cells.root(b)
+}
+
 // Fills a position, and so every position that's tied to it, now or later.
 pub fn EquatedArray.set(edit self, position: Int, take value: T) fails Refusal {
   if not (0 <= position < @size()) { fail :out_of_range }
   if not @cells.write(position, value) { fail :already_known(position) }
+}
+
+// Declares that the stretch that starts at `second` repeats the one that starts at `first`. They
+// may overlap.
+pub fn EquatedArray.tie(edit self, first: Int, second: Int, length: Int) fails Refusal {
+  if not (@has_stretch(first, length) and @has_stretch(second, length)) { fail :out_of_range }
+  @tie_places(first, second, length)
+}
+
+// Declares that the stretch that starts at `second` mirrors the one that starts at `first`. Each is
+// named by its lowest position, so `first` is tied to `second + length - 1`. A stretch that mirrors
+// itself is a palindrome.
+pub fn EquatedArray.tie_reversed(edit self, first: Int, second: Int, length: Int) fails Refusal {
+  if not (@has_stretch(first, length) and @has_stretch(second, length)) { fail :out_of_range }
+  @tie_places(first, mirror.reversed_start(second, length, @size()), length)
+}
+
+fn EquatedArray.has_stretch(self, start: Int, length: Int) -> Bool {
+  start >= 0 and length >= 0 and start <= @size() - length
+}
+
+// Makes all of a tie or none of it. A conflict may only appear through the tie's own earlier joins,
+// so it can't be found by comparing the stretches first.
+fn EquatedArray.tie_places(edit self, first: Int, second: Int, length: Int) fails Refusal {
+  @cells.join_stretches(first, second, length) catch conflict {
+    @cells.roll_back()
+    fail :conflict(conflict.a, conflict.b)
+  }
+
+  @cells.commit()
 }

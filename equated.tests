@@ -31,3 +31,74 @@ test "a write outside the array is refused" {
   expect array.set(each(-1, 2, Int.min_value(), Int.max_value()), 'a') fails :out_of_range
   expect shown(array) == ".."
 }
+
+test "a tie carries values both ways, whether they're set before or after it" {
+  var array = array_of("a.....c")
+  array.tie(0, 4, 3)
+  expect shown(array) == "a.c.a.c" and array.free_choices() == 2
+  array.set(5, 'b')
+  expect shown(array) == "abc.abc" and array.free_choices() == 1
+  expect array.set(1, 'x') fails :already_known(1)
+}
+
+test "a reversed tie mirrors a stretch" {
+  var array = array_of("abc.....")
+  array.tie_reversed(0, 4, 3)
+  expect shown(array) == "abc.cba."
+}
+
+test "a stretch that overlaps its repeat is periodic" {
+  var array = array_of("ab.....")
+  array.tie(0, 2, 5)
+  expect shown(array) == "abababa"
+}
+
+test "a stretch that mirrors itself is a palindrome, with a free middle" {
+  var array = array_of("a..b.")
+  array.tie_reversed(0, 0, 5)
+  expect shown(array) == "ab.ba" and array.free_choices() == 1
+}
+
+test "equal values don't tie positions, and don't stop a tie" {
+  var array = array_of("aa")
+  expect not array.are_tied(0, 1)
+  array.tie(0, 1, 1)
+  expect array.are_tied(0, 1) and array.free_choices() == 0
+}
+
+test "a tie that conflicts at its last cell leaves no trace" {
+  var array = array_of("a.x..y")
+  expect array.tie(0, 3, 3) fails :conflict(2, 5)
+  expect shown(array) == "a.x..y" and array.free_choices() == 3
+  expect not array.are_tied(1, 4)
+}
+
+test "a conflict is found when no two facing cells disagree" {
+  var array = array_of("a...b")
+  expect array.tie(0, 1, 4) fails :conflict(0, 4)
+  expect shown(array) == "a...b"
+}
+
+test "a stretch outside the array is refused" {
+  var array = array_of("a...")
+  huge = Int.max_value()
+  (start, length) = each((-1, 1), (3, 2), (5, 0), (0, -1), (0, 5), (huge, huge), (1, -huge - 1))
+  (first, second) = each((0, start), (start, 0))
+  expect array.tie(first, second, length) fails :out_of_range
+  expect array.tie_reversed(first, second, length) fails :out_of_range
+  expect shown(array) == "a..." and array.free_choices() == 3
+}
+
+test "an empty stretch ties nothing, even in an empty array" {
+  size = each(0, 3)
+  var array = EquatedArray<Char>.new(size)
+  array.tie(0, size, 0)
+  array.tie_reversed(size, 0, 0)
+  expect array.free_choices() == size
+}
+
+test "a refusal explains itself" {
+  expect "{Refusal.conflict(2, 5)}" == "it would tie positions 2 and 5, which hold different values"
+  expect "{Refusal.already_known(1)}" == "position 1 already has a different value"
+  expect "{Refusal.out_of_range}" == "the stretch or position isn't inside the array"
+}
