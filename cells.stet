@@ -1,6 +1,7 @@
 // The array's positions, one by one: which group each is in, and what each group holds.
 import ./forest { Forest }
 import ./mirror { position_at }
+import ./rings { Rings }
 
 // A group's value is kept at its root. A root that has a value is never put under one that has
 // none, so no join moves a value, and rolling back doesn't have to restore any.
@@ -9,6 +10,10 @@ pub type Cells<T: Owned + Equal> {
   values: List<T?>,
   pub readonly free_groups: Int,
   committed_free_groups: Int,
+
+  // These two only follow the joins that have been committed.
+  rings: Rings,
+  pub readonly group_count: Int,
 }
 
 // Two positions whose groups can't be joined, because they hold different values.
@@ -20,6 +25,8 @@ pub fn Cells.new(size: Size) -> Cells<T> {
     values: List.filled_by(size, _ => none),
     free_groups: size,
     committed_free_groups: size,
+    rings: Rings.new(size),
+    group_count: size,
   }
 }
 
@@ -28,6 +35,8 @@ pub fn Cells.size(self) -> Size { @values.size }
 pub fn Cells.root(self, position: Int) -> Int { @forest.root(position) }
 
 pub fn Cells.value(self, position: Int) -> read T? { try @values[@root(position)] }
+
+pub fn Cells.group(self, position: Int) -> List<Int> { @rings.members(position) }
 
 // Gives a position's group a value, or returns false if it already has a different one. A write
 // can't be rolled back, so make it only when every join has been committed.
@@ -75,6 +84,11 @@ pub fn Cells.join_stretches(edit self, first: Int, second: Int, length: Int) fai
 
 // Keeps the joins that were made since the last commit.
 pub fn Cells.commit(edit self) {
+  @forest.each_new_join((a, b) => {
+    @rings.merge(a, b)
+    @group_count -= 1
+  })
+
   @forest.commit()
   @committed_free_groups = @free_groups
 }

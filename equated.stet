@@ -55,6 +55,30 @@ pub fn EquatedArray.are_tied(self, a: Int, b: Int) -> Bool {
   @cells.root(a) == @cells.root(b)
 }
 
+// Returns a position and all those that are tied to it, in ascending order.
+pub fn EquatedArray.group(self, position: Int) -> List<Int> {
+  require 0 <= position < @size()
+
+  @cells.group(position)
+}
+
+// Returns the number of groups, with or without a value.
+pub fn EquatedArray.group_count(self) -> Int { @cells.group_count }
+
+// Returns every group, ordered by their first positions. A position that's tied to no other is a
+// group of its own.
+pub fn EquatedArray.groups(self) -> List<List<Int>> {
+  var groups = List<List<Int>>(), is_listed = List.filled(@size(), false)
+  for position in 0..@size() {
+    if is_listed[position] { continue }
+    group = @group(position)
+    for member in group { is_listed[member] = true }
+    groups.push(group)
+  }
+
+  groups
+}
+
 // Fills a position, and so every position that's tied to it, now or later.
 pub fn EquatedArray.set(edit self, position: Int, take value: T) fails Refusal {
   if not (0 <= position < @size()) { fail :out_of_range }

@@ -71,6 +71,7 @@ test "a tie that conflicts at its last cell leaves no trace" {
   expect array.tie(0, 3, 3) fails :conflict(2, 5)
   expect shown(array) == "a.x..y" and array.free_choices() == 3
   expect not array.are_tied(1, 4)
+  expect array.group(1) == [1] and array.group_count() == 6
 }
 
 test "a conflict is found when no two facing cells disagree" {
@@ -95,6 +96,15 @@ test "an empty stretch ties nothing, even in an empty array" {
   array.tie(0, size, 0)
   array.tie_reversed(size, 0, 0)
   expect array.free_choices() == size
+}
+
+test "groups follow chains of ties, and come in order" {
+  var array = array_of("......a")
+  array.tie(4, 2, 2)
+  array.tie_reversed(0, 2, 2)
+  expect array.groups() == [[0, 3, 5], [1, 2, 4], [6]]
+  expect array.group(4) == [1, 2, 4]
+  expect array.group_count() == 3 and array.free_choices() == 2
 }
 
 test "a refusal explains itself" {

@@ -31,6 +31,11 @@ pub fn Forest.attach(edit self, child: Int, parent: Int) {
   @links[child] = parent + 1
 }
 
+// Visits the two former roots of each join that was made since the last commit.
+pub fn Forest.each_new_join(self, visit: fn(Int, Int)) {
+  for join in @journal { visit(join.child, @links[join.child] - 1) }
+}
+
 // Keeps the joins that were made since the last commit.
 pub fn Forest.commit(edit self) { @journal.clear() }
 
