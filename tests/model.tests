@@ -1,0 +1,174 @@
+// Compares the package with a plain model that was written from SPEC.md, and shares no code with
+// it.
+import equated { EquatedArray }
+import random
+
+// The declarations that were accepted. Everything else is worked out from them when it's needed.
+type Model { size: Size, pairs: List<(Int, Int)> = [], writes: List<(Int, Int)> = [] }
+
+type Call = tie(Int, Int, Int) | tie_reversed(Int, Int, Int) | set(Int, Int)
+type Outcome = accepted | out_of_range | conflict
+
+// Labels each position with the lowest one that a chain of pairs leads to.
+fn Model.labels(self) -> List<Int> {
+  var neighbors = List.filled(@size, List<Int>())
+  for (a, b) in @pairs {
+    neighbors[a].push(b)
+    neighbors[b].push(a)
+  }
+
+  var labels = List.filled(@size, -1)
+  for start in 0..@size {
+    var waiting: List<Int> = [start]
+    while waiting.pop() is some(position) {
+      if labels[position] >= 0 { continue }
+      labels[position] = start
+      waiting.extend(neighbors[position])
+    }
+  }
+
+  labels
+}
+
+// Returns the value under each label, or none if some group has two.
+fn Model.group_values(self) -> Map<Int, Int>? {
+  labels = @labels()
+  var values = Map<Int, Int>()
+  for (position, value) in @writes {
+    if values.get_or_insert(labels[position], value) != value { return none }
+  }
+
+  values
+}
+
+fn Model.has(self, start: Int, length: Int) -> Bool {
+  start >= 0 and length >= 0 and start + length <= @size
+}
+
+fn Model.apply(edit self, call: Call) -> Outcome {
+  var next = copy self
+  match call {
+    :tie(a, b, length) => {
+      if not (@has(a, length) and @has(b, length)) { return :out_of_range }
+      for k in 0..length { next.pairs.push((a + k, b + k)) }
+    }
+    :tie_reversed(a, b, length) => {
+      if not (@has(a, length) and @has(b, length)) { return :out_of_range }
+      for k in 0..length { next.pairs.push((a + k, b + length - 1 - k)) }
+    }
+    :set(position, value) => {
+      if not @has(position, 1) { return :out_of_range }
+      next.writes.push((position, value))
+    }
+  }
+
+  if next.group_values() is none { return :conflict }
+  self = next
+  :accepted
+}
+
+fn apply(edit array: EquatedArray<Int>, call: Call) -> Outcome {
+  {
+    match call {
+      :tie(a, b, length) => array.tie(a, b, length)
+      :tie_reversed(a, b, length) => array.tie_reversed(a, b, length)
+      :set(position, value) => array.set(position, value)
+    }
+  } catch refusal {
+    if refusal is :conflict(a, b) {
+      expect array.value(a) is some(x) and array.value(b) is some(y) and x != y
+    }
+
+    return if refusal is :out_of_range { :out_of_range } else { :conflict }
+  }
+
+  :accepted
+}
+
+fn expect_same(array: EquatedArray<Int>, model: Model) {
+  labels = model.labels()
+  known = model.group_values() else panic("the model accepted a conflict")
+  var groups = Map<Int, List<Int>>()
+  for position, label in labels { groups.get_or_insert(label, []).push(position) }
+
+  expect array.values() == labels.map(label => known.get(label))
+  expect array.groups() == groups.values()
+  expect array.group_count() == groups.size
+  expect array.free_choices() == groups.size - known.size
+  for position, label in labels {
+    expect array.are_tied(position, label)
+    expect array.are_tied(position, model.size / 2) == (label == labels[model.size / 2])
+  }
+}
+
+// Makes the calls on both, and then the accepted ones again in the opposite order.
+fn compare(size: Size, calls: [Call]) {
+  var array = EquatedArray<Int>.new(size), model = Model { size }, accepted = List<Call>()
+  for call in calls {
+    outcome = model.apply(call)
+    expect apply(edit array, call) == outcome
+    expect_same(array, model)
+    if outcome == :accepted { accepted.push(call) }
+  }
+
+  var backward = EquatedArray<Int>.new(size)
+  for call in reverse accepted { expect apply(edit backward, call) == :accepted }
+  expect_same(backward, model)
+}
+
+fn every_tie(size: Size) -> List<Call> {
+  var ties = List<Call>()
+  for length in 1..=size {
+    for a in 0..=size - length {
+      for b in 0..=size - length {
+        ties.extend([:tie(a, b, length), :tie_reversed(a, b, length)])
+      }
+    }
+  }
+
+  ties
+}
+
+test "every two ties on five cells with two values agree with the model" {
+  ties = every_tie(5)
+  for first in ties {
+    for second in ties { compare(5, [:set(0, 1), :set(3, 2), first, second]) }
+  }
+}
+
+type Near = Int where -1 <= it <= 12
+type NearCall = tie(Near, Near, Near) | tie_reversed(Near, Near, Near) | set(Near, Bool)
+
+test "any calls on a small array agree with the model" (calls: List<NearCall>) {
+  compare(11, calls.map(call => match call {
+    :tie(a, b, length) => Call.tie(a, b, length)
+    :tie_reversed(a, b, length) => Call.tie_reversed(a, b, length)
+    :set(position, value) => Call.set(position, Int(value))
+  }))
+}
+
+// Starts are multiples of `grid`, so that long ties meet again before everything is in one group.
+// Earlier calls are often repeated, since a refused tie mustn't be remembered as made.
+fn random_calls(edit rng: random.Rng, size: Size, count: Size) -> List<Call> {
+  grid = 1 + rng.below(size / 8 + 1)
+  var calls = List<Call>()
+  for _ in 0..count {
+    length = rng.below(size / (1 + rng.below(4)) + 1)
+    a = rng.below(size - length + 1) / grid * grid
+    b = rng.below(size - length + 1) / grid * grid
+    calls.push(match rng.below(8) {
+      0 | 1 => :set(rng.below(size), rng.below(2))
+      2 | 3 => :tie_reversed(a, b, length)
+      4 if not calls.is_empty() => calls[rng.below(calls.size)]
+      else => :tie(a, b, length)
+    })
+  }
+
+  calls
+}
+
+test "long overlapping ties agree with the model" {
+  var rng = random.new(each(0..20))
+  size = each(8, 9, 63, 64, 65, 200, 513, 1100)
+  compare(size, random_calls(edit rng, size, 25))
+}
