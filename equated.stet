@@ -3,11 +3,12 @@
 
 pub module
 
+import ./blocks { Blocks }
 import ./cells { Cells }
 import ./mirror
 
 // Positions count from 0. A call that reads requires a position inside the array, as an index does.
-pub type EquatedArray<T: Owned + Equal> { cells: Cells<T> }
+pub type EquatedArray<T: Owned + Equal> { cells: Cells<T>, blocks: Blocks }
 
 // Why a tie or a write was refused. The array is then as it was before the call.
 pub type Refusal =
@@ -29,7 +30,9 @@ Refusal is Shown {
 }
 
 // Makes an array with no ties and no values.
-pub fn EquatedArray.new(size: Size) -> EquatedArray<T> { EquatedArray { cells: Cells.new(size) } }
+pub fn EquatedArray.new(size: Size) -> EquatedArray<T> {
+  EquatedArray { cells: Cells.new(size), blocks: Blocks.new() }
+}
 
 pub fn EquatedArray.size(self) -> Size { @cells.size() }
 
@@ -107,10 +110,12 @@ fn EquatedArray.has_stretch(self, start: Int, length: Int) -> Bool {
 // Makes all of a tie or none of it. A conflict may only appear through the tie's own earlier joins,
 // so it can't be found by comparing the stretches first.
 fn EquatedArray.tie_places(edit self, first: Int, second: Int, length: Int) fails Refusal {
-  @cells.join_stretches(first, second, length) catch conflict {
+  @blocks.tie(edit @cells, first, second, length) catch conflict {
+    @blocks.roll_back()
     @cells.roll_back()
     fail :conflict(conflict.a, conflict.b)
   }
 
+  @blocks.commit()
   @cells.commit()
 }

@@ -74,6 +74,16 @@ test "a tie that conflicts at its last cell leaves no trace" {
   expect array.group(1) == [1] and array.group_count() == 6
 }
 
+test "the blocks that a refused tie got through aren't remembered as tied" {
+  var array = EquatedArray<Char>.new(2000)
+  array.set(999, 'x')
+  array.set(1999, 'y')
+  expect array.tie(0, 1000, 1000) fails :conflict(999, 1999)
+  expect array.free_choices() == 1998
+  array.tie(0, 1000, 999)
+  expect array.free_choices() == 999
+}
+
 test "a conflict is found when no two facing cells disagree" {
   var array = array_of("a...b")
   expect array.tie(0, 1, 4) fails :conflict(0, 4)
