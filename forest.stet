@@ -5,30 +5,69 @@
 
 // A root's link is minus the number of nodes below it, and any other link is the parent plus one.
 // That makes a new forest all zeros, which takes no real memory until it's written to.
-pub type Forest { links: List<Int>, journal: List<Join> }
+pub type Forest {
+  links: List<Int>,
+  journal: List<Join>,
+  shape: ProofOnly<Shape>,
+  committed_shape: ProofOnly<Shape>,
+}
+  claim describes(@shape, @links)
+  claim describes(@committed_shape, rewound(@links, @journal))
 
 // A join that hasn't been committed. The child was a root then, and had this link.
 type Join { child: Int, link: Int }
 
-pub fn Forest.new(size: Size) -> Forest { Forest { links: List.filled(size, 0), journal: [] } }
+pub fn Forest.new(size: Size) -> Forest {
+  claim result.roots() == range_list(0, size) and result.is_committed()
+
+  Forest {
+    links: List.filled(size, 0),
+    journal: [],
+    shape: proof_only(separate(size)),
+    committed_shape: proof_only(separate(size)),
+  }
+}
 
 pub fn Forest.root(self, node: Int) -> Int {
+  require 0 <= node < @links.size
+  claim result == @roots()[node]
+  claim terminates
+
   var at = node
-  while @links[at] > 0 { at = @links[at] - 1 }
+  while @links[at] > 0 {
+    invariant 0 <= at < @links.size and @roots()[at] == @roots()[node]
+    decreases @shape.depths[at]
+
+    at = @links[at] - 1
+  }
+
   at
 }
 
+pub fn Forest.has_root(self, node: Int) -> Bool { 0 <= node < @links.size and @links[node] <= 0 }
+
 // Joins the trees of two different roots, with the smaller under the larger.
 pub fn Forest.join(edit self, a: Int, b: Int) {
+  require @has_root(a), @has_root(b), a != b
+  claim is_attached(old @roots(), @roots(), a, b) or is_attached(old @roots(), @roots(), b, a)
+  claim @committed_roots() == old @committed_roots()
+
   if @links[a] > @links[b] { @attach(a, b) } else { @attach(b, a) }
 }
 
 // Puts one root under another, whatever their sizes.
 pub fn Forest.attach(edit self, child: Int, parent: Int) {
+  require @has_root(child), @has_root(parent), child != parent
+  claim is_attached(old @roots(), @roots(), child, parent)
+  claim @committed_roots() == old @committed_roots()
+
   link = @links[child]
   @journal.push(Join { child, link })
   @links[parent] += link - 1
   @links[child] = parent + 1
+  @shape = proof_only(attached(@shape, child, parent))
+  prove undone(@links, @journal[@journal.size - 1]) == old @links
+  prove @journal[..@journal.size - 1] == old @journal
 }
 
 // Visits the two former roots of each join that was made since the last commit.
@@ -37,13 +76,94 @@ pub fn Forest.each_new_join(self, visit: fn(Int, Int)) {
 }
 
 // Keeps the joins that were made since the last commit.
-pub fn Forest.commit(edit self) { @journal.clear() }
+pub fn Forest.commit(edit self) {
+  claim @roots() == old @roots() and @is_committed()
+
+  @journal.clear()
+  @committed_shape = @shape
+}
 
 // Takes back the joins that were made since the last commit.
 pub fn Forest.roll_back(edit self) {
+  claim @roots() == old @committed_roots() and @is_committed()
+
   while @journal.pop() is some(join) {
+    invariant rewound(@links, @journal) == rewound(old @links, old @journal)
+
     parent = @links[join.child] - 1
     @links[parent] -= join.link - 1
     @links[join.child] = join.link
   }
+
+  @shape = @committed_shape
+}
+
+// The claims are written in terms of these definitions, which are never compiled.
+
+// The root of each node.
+pub spec fn Forest.roots(self) -> [Int] { @shape.roots }
+
+pub spec fn Forest.committed_roots(self) -> [Int] { @committed_shape.roots }
+
+pub spec fn Forest.is_committed(self) -> Bool { @committed_roots() == @roots() }
+
+pub spec fn is_root(roots: [Int], node: Int) -> Bool {
+  0 <= node < roots.size and roots[node] == node
+}
+
+// The nodes that had one root now have another, and no others have moved.
+pub spec fn is_attached(before: [Int], after: [Int], child: Int, parent: Int) -> Bool {
+  after.size == before.size and every node in 0..before.size {
+    after[node] == if before[node] == child { parent } else { before[node] }
+  }
+}
+
+// Where the links lead from each node, and in how many steps.
+spec data Shape { roots: List<Int>, depths: List<Int> }
+
+spec fn describes(shape: Shape, links: [Int]) -> Bool {
+  shape.roots.size == links.size
+    and shape.depths.size == links.size
+    and (every node in 0..links.size { is_root(shape.roots, shape.roots[node]) })
+    and (every node in 0..links.size { (links[node] <= 0) == (shape.roots[node] == node) })
+    and (every node in 0..links.size { shape.depths[node] >= 0 })
+    and every node in 0..links.size {
+      parent = links[node] - 1
+      if parent >= 0 {
+        parent < links.size
+          and shape.roots[node] == shape.roots[parent]
+          and shape.depths[node] == shape.depths[parent] + 1
+      } else {
+        shape.depths[node] == 0
+      }
+    }
+}
+
+spec fn separate(size: Int) -> Shape {
+  Shape { roots: range_list(0, size), depths: range_list(0, size).map(_ => 0) }
+}
+
+spec fn attached(shape: Shape, child: Int, parent: Int) -> Shape {
+  require shape.depths.size == shape.roots.size
+
+  Shape {
+    roots: shape.roots.map(root => if root == child { parent } else { root }),
+    depths: range_list(0, shape.roots.size).map(node => {
+      shape.depths[node] + if shape.roots[node] == child { 1 } else { 0 }
+    }),
+  }
+}
+
+// The links as they were before the joins in a journal.
+spec fn rewound(links: [Int], journal: [Join]) -> [Int] {
+  claim result.size == links.size
+
+  last = journal.last() else return links
+  rewound(undone(links, last), journal[..journal.size - 1])
+}
+
+spec fn undone(links: [Int], join: Join) -> [Int] {
+  parent = (links.get(join.child) else 0) - 1
+  if not (0 <= parent < links.size) { return links }
+  links.with_item_at(parent, links[parent] - join.link + 1).with_item_at(join.child, join.link)
 }
