@@ -3,7 +3,7 @@ fn Blocks.visits(edit self, first: Int, second: Int, length: Int) -> Int {
   var cells = Cells<Int>.new(4000)
   @tie(edit cells, first, second, length)
   @commit()
-  4000 - cells.free_groups
+  4000 - cells.counts.free
 }
 
 test "a tie that's declared again visits no cells, whichever stretch is named first" {

@@ -1,5 +1,5 @@
 // The array's positions, one by one: which group each is in, and what each group holds.
-import ./forest { Forest }
+import ./forest { Forest, is_attached, is_root }
 import ./mirror { position_at }
 import ./rings { Rings }
 
@@ -7,26 +7,31 @@ import ./rings { Rings }
 // none, so no join moves a value, and rolling back doesn't have to restore any.
 pub type Cells<T: Owned + Equal> {
   forest: Forest,
-  values: List<T?>,
-  pub readonly free_groups: Int,
-  committed_free_groups: Int,
-
-  // These two only follow the joins that have been committed.
-  rings: Rings,
-  pub readonly group_count: Int,
+  pub readonly values: List<T?>,
+  pub readonly counts: Counts,
+  committed_counts: Counts,
+  rings: Rings,  // These only follow the joins that have been committed.
 }
+  claim is_sound(@forest.roots(), @values, @counts)
+  claim is_sound(@forest.committed_roots(), @values, @committed_counts)
+
+// The number of groups, and of those that have no value.
+pub data Counts { groups: Int, free: Int }
 
 // Two positions whose groups can't be joined, because they hold different values.
 pub data Conflict { a: Int, b: Int }
 
 pub fn Cells.new(size: Size) -> Cells<T> {
+  claim result.roots() == range_list(0, size) and result.is_committed()
+  claim every value in result.values { value is none }
+
+  counts = Counts { groups: size, free: size }
   Cells {
     forest: Forest.new(size),
     values: List.filled_by(size, _ => none),
-    free_groups: size,
-    committed_free_groups: size,
+    counts,
+    committed_counts: counts,
     rings: Rings.new(size),
-    group_count: size,
   }
 }
 
@@ -39,29 +44,49 @@ pub fn Cells.value(self, position: Int) -> read T? { try @values[@root(position)
 pub fn Cells.group(self, position: Int) -> List<Int> { @rings.members(position) }
 
 // Gives a position's group a value, or returns false if it already has a different one. A write
-// can't be rolled back, so make it only when every join has been committed.
+// can't be rolled back, so every join has to have been committed.
 pub fn Cells.write(edit self, position: Int, take value: T) -> Bool {
-  root = @root(position)
-  if @values[root] is some(known) { return known == value }
-  @values[root] = value
-  @free_groups -= 1
-  @committed_free_groups = @free_groups
+  require 0 <= position < @size()
+  proved require @is_committed()
+  spec root = (old self).roots()[position]
+
+  claim result == ((old @values)[root] is none or (old @values)[root] == old value)
+  claim @roots() == old @roots() and @is_committed()
+  claim if (old @values)[root] is none {
+    identical(@values, (old @values).with_item_at(root, some(old value)))
+  } else {
+    identical(self, old self)
+  }
+
+  holder = @root(position)
+  if @values[holder] is some(known) { return known == value }
+  @values[holder] = value
+  @counts.free -= 1
+  @committed_counts = @counts
+  proof write_is_counted(@roots(), old @values, @values, holder)
   true
 }
 
 // Puts two positions in one group.
 pub fn Cells.join(edit self, first: Int, second: Int) fails Conflict {
+  require 0 <= first < @size(), 0 <= second < @size()
+  spec before = old @roots()
+
+  claim identical(@values, old @values) and @committed_roots() == old @committed_roots()
+  claim if fails Conflict { a, b } {
+    @roots() == before and a == before[first] and b == before[second] and @disagree(a, b)
+  } else {
+    is_attached(before, @roots(), before[first], before[second])
+      or is_attached(before, @roots(), before[second], before[first])
+  }
+
   a = @root(first)
   b = @root(second)
   if a == b { return }
 
   a_is_free = @values[a] is none
   b_is_free = @values[b] is none
-  if a_is_free or b_is_free {
-    @free_groups -= 1
-  } else if @values[a] != @values[b] {
-    fail Conflict { a, b }
-  }
+  if not a_is_free and not b_is_free and @values[a] != @values[b] { fail Conflict { a, b } }
 
   // A position's group gets a value only once, so ignoring the sizes then lengthens its path to the
   // root by at most one link in all.
@@ -72,6 +97,11 @@ pub fn Cells.join(edit self, first: Int, second: Int) fails Conflict {
   } else {
     @forest.attach(b, a)
   }
+
+  @counts.groups -= 1
+  if a_is_free or b_is_free { @counts.free -= 1 }
+  proof join_is_counted(before, @forest.roots(), @values, a, b)
+  proof join_is_counted(before, @forest.roots(), @values, b, a)
 }
 
 // Joins two stretches cell by cell, given the places where they start. If that fails, the cells
@@ -84,17 +114,96 @@ pub fn Cells.join_stretches(edit self, first: Int, second: Int, length: Int) fai
 
 // Keeps the joins that were made since the last commit.
 pub fn Cells.commit(edit self) {
-  @forest.each_new_join((a, b) => {
-    @rings.merge(a, b)
-    @group_count -= 1
-  })
+  claim @roots() == old @roots() and @is_committed() and identical(@values, old @values)
 
+  @forest.each_new_join((a, b) => @rings.merge(a, b))
   @forest.commit()
-  @committed_free_groups = @free_groups
+  @committed_counts = @counts
 }
 
 // Takes back the joins that were made since the last commit.
 pub fn Cells.roll_back(edit self) {
+  claim @roots() == old @committed_roots() and @is_committed() and identical(@values, old @values)
+
   @forest.roll_back()
-  @free_groups = @committed_free_groups
+  @counts = @committed_counts
+}
+
+// The claims are written in terms of these definitions, which are never compiled.
+
+pub spec fn Cells.roots(self) -> [Int] { @forest.roots() }
+
+pub spec fn Cells.committed_roots(self) -> [Int] { @forest.committed_roots() }
+
+pub spec fn Cells.is_committed(self) -> Bool { @forest.is_committed() }
+
+// Both positions store a value, and the values differ.
+pub spec fn Cells.disagree(self, a: Int, b: Int) -> Bool {
+  @values.get(a) is some(some(x)) and @values.get(b) is some(some(y)) and x != y
+}
+
+// A value that's stored anywhere in a group is at its root too, and the counts are right.
+spec fn is_sound<T: Owned + Equal>(roots: [Int], values: [T?], counts: Counts) -> Bool {
+  roots.size == values.size
+    and (every p in 0..roots.size { is_root(roots, roots[p]) })
+    and (every p in 0..roots.size { values[p] is none or values[roots[p]] == values[p] })
+    and counts.groups == root_count(roots)
+    and counts.free == free_root_count(roots, values)
+}
+
+spec fn root_count(roots: [Int]) -> Int { range_list(0, roots.size).count(p => is_root(roots, p)) }
+
+spec fn free_root_count<T: Owned + Equal>(roots: [Int], values: [T?]) -> Int {
+  range_list(0, roots.size).count(p => is_free_root(roots, values, p))
+}
+
+spec fn is_free_root<T: Owned + Equal>(roots: [Int], values: [T?], p: Int) -> Bool {
+  is_root(roots, p) and p < values.size and values[p] is none
+}
+
+proof fn write_is_counted<T: Owned + Equal>(roots: [Int], before: [T?], after: [T?], root: Int) {
+  require is_free_root(roots, before, root), not is_free_root(roots, after, root)
+  require before.size == after.size
+  require every p in 0..before.size { p == root or (before[p] is none) == (after[p] is none) }
+  claim free_root_count(roots, after) == free_root_count(roots, before) - 1
+
+  count_differs_at(
+    range_list(0, roots.size),
+    root,
+    p => is_free_root(roots, before, p),
+    p => is_free_root(roots, after, p),
+  )
+}
+
+proof fn join_is_counted<T: Owned + Equal>(
+  before: [Int],
+  after: [Int],
+  values: [T?],
+  child: Int,
+  parent: Int,
+) {
+  require is_root(before, child),
+    is_root(before, parent),
+    child != parent,
+    values.size == before.size
+  claim if is_attached(before, after, child, parent) {
+    root_count(after) == root_count(before) - 1
+      and free_root_count(after, values)
+        == free_root_count(before, values) - Int(values[child] is none)
+  }
+
+  if is_attached(before, after, child, parent) {
+    count_differs_at(
+      range_list(0, before.size),
+      child,
+      p => is_root(before, p),
+      p => is_root(after, p),
+    )
+    count_differs_at(
+      range_list(0, before.size),
+      child,
+      p => is_free_root(before, values, p),
+      p => is_free_root(after, values, p),
+    )
+  }
 }

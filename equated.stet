@@ -9,6 +9,7 @@ import ./mirror
 
 // Positions count from 0. A call that reads requires a position inside the array, as an index does.
 pub type EquatedArray<T: Owned + Equal> { cells: Cells<T>, blocks: Blocks }
+  claim @cells.is_committed()
 
 // Why a tie or a write was refused. The array is then as it was before the call.
 pub type Refusal =
@@ -37,7 +38,7 @@ pub fn EquatedArray.new(size: Size) -> EquatedArray<T> {
 pub fn EquatedArray.size(self) -> Size { @cells.size() }
 
 // Returns the number of groups that have no value yet. Each can be filled independently.
-pub fn EquatedArray.free_choices(self) -> Int { @cells.free_groups }
+pub fn EquatedArray.free_choices(self) -> Int { @cells.counts.free }
 
 // Returns the value that was set at a position, or at any that's tied to it.
 pub fn EquatedArray.value(self, position: Int) -> read T? {
@@ -66,7 +67,7 @@ pub fn EquatedArray.group(self, position: Int) -> List<Int> {
 }
 
 // Returns the number of groups, with or without a value.
-pub fn EquatedArray.group_count(self) -> Int { @cells.group_count }
+pub fn EquatedArray.group_count(self) -> Int { @cells.counts.groups }
 
 // Returns every group, ordered by their first positions. A position that's tied to no other is a
 // group of its own.
