@@ -1,4 +1,5 @@
 // The array's positions, one by one: which group each is in, and what each group holds.
+import ./chains { connects, honors, honors_at, includes, is_implied }
 import ./forest { Forest, is_attached, is_root }
 import ./mirror { position_at }
 import ./rings { Rings }
@@ -107,8 +108,31 @@ pub fn Cells.join(edit self, first: Int, second: Int) fails Conflict {
 // Joins two stretches cell by cell, given the places where they start. If that fails, the cells
 // before the conflict stay joined until the caller rolls back.
 pub fn Cells.join_stretches(edit self, first: Int, second: Int, length: Int) fails Conflict {
+  require 0 <= first <= 2 * @size() - length, 0 <= second <= 2 * @size() - length
+  spec before = old @roots()
+
+  claim identical(@values, old @values) and @committed_roots() == old @committed_roots()
+  claim includes(@roots(), before)
+  claim if fails Conflict { a, b } {
+    connects(before, first, second, length, a, b) and @disagree(a, b)
+  } else {
+    honors(@roots(), first, second, length) and is_implied(before, first, second, length, @roots())
+  }
+
   for offset in 0..length {
-    @join(position_at(first + offset, @size()), position_at(second + offset, @size()))
+    invariant identical(@values, old @values) and @committed_roots() == old @committed_roots()
+    invariant includes(@roots(), before) and honors(@roots(), first, second, offset)
+    invariant is_implied(before, first, second, length, @roots())
+
+    p = position_at(first + offset, @size())
+    q = position_at(second + offset, @size())
+    prove connects(before, first, second, length, p, q) by {
+      prove every labels: List<Int> {
+        if honors(labels, first, second, length) { honors_at(labels, first, second, offset) }
+      }
+    }
+
+    @join(p, q)
   }
 }
 

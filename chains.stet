@@ -1,0 +1,43 @@
+// Says what it means for a chain of ties to connect two positions. Nothing here is compiled.
+//
+// A grouping is a list of labels, one for each position, that puts equal labels in one group. A
+// chain connects two positions exactly when every grouping that honors its ties has them together.
+// Stretches are given by their places (see mirror.stet).
+
+// Whatever `inner` has in one group, `outer` has in one too.
+pub spec fn includes(outer: [Int], inner: [Int]) -> Bool {
+  outer.size == inner.size and every p in 0..inner.size {
+    every q in 0..inner.size {
+      if inner[p] == inner[q] { outer[p] == outer[q] }
+    }
+  }
+}
+
+pub spec fn label_at(labels: [Int], place: Int) -> Int {
+  labels.get(if place < labels.size { place } else { 2 * labels.size - 1 - place }) else -1
+}
+
+// The two stretches' cells are grouped with each other at this distance from their starts.
+pub spec fn honors_at(labels: [Int], first: Int, second: Int, offset: Int) -> Bool {
+  label_at(labels, first + offset) == label_at(labels, second + offset)
+}
+
+pub spec fn honors(labels: [Int], first: Int, second: Int, length: Int) -> Bool {
+  every offset in 0..length { honors_at(labels, first, second, offset) }
+}
+
+// A chain through the groups in `before` and the tie connects positions a and b.
+pub spec fn connects(before: [Int], first: Int, second: Int, length: Int, a: Int, b: Int) -> Bool {
+  0 <= a < before.size and 0 <= b < before.size and every labels: List<Int> {
+    if includes(labels, before) and honors(labels, first, second, length) { labels[a] == labels[b] }
+  }
+}
+
+// Such a chain connects any two positions that `after` has in one group.
+pub spec fn is_implied(before: [Int], first: Int, second: Int, length: Int, after: [Int]) -> Bool {
+  every labels: List<Int> {
+    if includes(labels, before) and honors(labels, first, second, length) {
+      includes(labels, after)
+    }
+  }
+}
