@@ -5,8 +5,11 @@
 // are known to be tied cell for cell. A tie skips two blocks that are in one tree. Otherwise it
 // ties the narrower blocks inside them, and then joins their trees. A level has fewer joins to make
 // than it has blocks, so all the accepted ties together go down from it only that many times.
+part proofs/blocks
+
 import ./cells { Cells, Conflict }
-import ./forest { Forest }
+import ./chains { connects, honors, honors_at, includes, is_implied }
+import ./forest { Forest, is_attached }
 
 // Blocks are 8, 64, 512... cells wide. Using every power of two was slower on a million cells, and
 // took nearly three times the memory.
@@ -16,11 +19,17 @@ type Level { width: Int, forest: Forest }
 
 // The levels go from narrow to wide. Each is made when a tie is first long enough to use it.
 pub type Blocks { levels: List<Level> }
+  claim widens(@levels)
 
-pub fn Blocks.new() -> Blocks { Blocks { levels: [] } }
+pub fn Blocks.new() -> Blocks {
+  claim every roots: List<Int> { result.agrees_with(roots) }
 
-// Ties two stretches, given the places where they start. Afterward, both the blocks and the cells
-// have to be committed, or both rolled back if it failed.
+  Blocks { levels: [] }
+}
+
+// Makes all of a tie or none of it, given the places where its stretches start. A conflict may only
+// appear through the tie's own earlier joins, so it can't be found by comparing the stretches
+// first.
 pub fn Blocks.tie<T: Owned + Equal>(
   edit self,
   edit cells: Cells<T>,
@@ -28,8 +37,46 @@ pub fn Blocks.tie<T: Owned + Equal>(
   second: Int,
   length: Int,
 ) fails Conflict {
+  require 0 <= first <= 2 * cells.size() - length, 0 <= second <= 2 * cells.size() - length
+  proved require cells.is_committed() and @agrees_with(cells.roots())
+  spec before = (old cells).roots()
+
+  claim cells.is_committed()
+    and @agrees_with(cells.roots())
+    and identical(cells.values, old cells.values)
+  claim if fails Conflict { a, b } {
+    cells.roots() == before
+      and connects(before, first, second, length, a, b)
+      and cells.disagree(a, b)
+  } else {
+    includes(cells.roots(), before)
+      and honors(cells.roots(), first, second, length)
+      and is_implied(before, first, second, length, cells.roots())
+  }
+
+  depth = @make_levels(cells, length)
+  spec made = @levels
+  tie_through(edit @levels[..depth], edit cells, first, second, length) catch conflict {
+    roll_back(edit @levels[..depth], edit cells)
+    fail conflict
+  }
+
+  proof still_agree(made, before, cells.roots())
+  commit(edit @levels[..depth], edit cells)
+}
+
+// Makes any missing level whose blocks fit in this length, and returns how many levels do fit.
+fn Blocks.make_levels<T: Owned + Equal>(edit self, cells: Cells<T>, length: Int) -> Size {
+  proved require @agrees_with(cells.roots())
+  claim @agrees_with(cells.roots())
+  claim result <= @levels.size and (result == 0 or @levels[result - 1].width <= length)
+
   var depth = 0, width = growth
   while width <= length {
+    invariant 0 <= depth <= @levels.size and width == width_after(@levels, depth)
+    invariant depth == 0 or @levels[depth - 1].width <= length
+    invariant widens(@levels) and @agrees_with(cells.roots())
+
     if depth == @levels.size {
       @levels.push(Level { width, forest: Forest.new(2 * cells.size()) })
     }
@@ -38,7 +85,7 @@ pub fn Blocks.tie<T: Owned + Equal>(
     width *= growth
   }
 
-  tie_through(edit @levels[..depth], edit cells, first, second, length)
+  depth
 }
 
 // Ties two stretches through the last of the levels, whose blocks are no wider than they are.
@@ -49,28 +96,121 @@ fn tie_through<T: Owned + Equal>(
   second: Int,
   length: Int,
 ) fails Conflict {
+  require 0 <= first <= 2 * cells.size() - length, 0 <= second <= 2 * cells.size() - length
+  proved require widens(levels) and (levels.is_empty() or levels[levels.size - 1].width <= length)
+  proved require all_agree(levels, cells.roots())
+  spec before = (old cells).roots()
+  decreases levels.size
+
+  claim identical(cells.values, old cells.values)
+    and cells.committed_roots() == (old cells).committed_roots()
+  claim have_same_commits(levels, old levels)
+  claim if fails Conflict { a, b } {
+    connects(before, first, second, length, a, b) and cells.disagree(a, b)
+  } else {
+    includes(cells.roots(), before)
+      and honors(cells.roots(), first, second, length)
+      and is_implied(before, first, second, length, cells.roots())
+      and all_agree(levels, cells.roots())
+  }
+
   if levels.is_empty() { return cells.join_stretches(first, second, length) }
 
   top = levels.size - 1
   width = levels[top].width
   var done = 0
   while done < length {
+    invariant identical(cells.values, old cells.values)
+      and cells.committed_roots() == (old cells).committed_roots()
+    invariant have_same_commits(levels, old levels) and all_agree(levels, cells.roots())
+    invariant 0 <= done <= length and honors(cells.roots(), first, second, done)
+    invariant includes(cells.roots(), before)
+      and is_implied(before, first, second, length, cells.roots())
+
     offset = min(done, length - width)  // The last block overlaps the one before it.
     a = levels[top].forest.root(first + offset)
     b = levels[top].forest.root(second + offset)
+    spec start = cells.roots()
+    spec blocks = levels[top].forest.roots()
+    proof part_is_implied(before, first, second, length, start, offset, width)
     if a != b {
+      // allow(deep-input): each call has one level fewer, and no array has room for 20 levels.
       tie_through(edit levels[..top], edit cells, first + offset, second + offset, width)
+      proof still_agrees(blocks, width, start, cells.roots())
       levels[top].forest.join(a, b)
+      proof joined_blocks_agree(
+        blocks,
+        levels[top].forest.roots(),
+        width,
+        cells.roots(),
+        first + offset,
+        second + offset,
+      )
+    } else {
+      proof one_tree_is_tied(blocks, width, start, first + offset, second + offset)
     }
 
+    proof still_honors(start, cells.roots(), first, second, done)
+    proof honors_further(cells.roots(), first, second, done, offset, width)
     done = offset + width
   }
 }
 
-pub fn Blocks.commit(edit self) {
-  for edit level in @levels { level.forest.commit() }
+fn commit<T: Owned + Equal>(edit levels: [Level], edit cells: Cells<T>) {
+  claim cells.is_committed()
+    and cells.roots() == (old cells).roots()
+    and identical(cells.values, old cells.values)
+  claim every i, level in levels {
+    level.forest.is_committed()
+      and level.forest.roots() == (old levels)[i].forest.roots()
+      and level.width == (old levels)[i].width
+  }
+
+  for edit level in levels { level.forest.commit() }
+  cells.commit()
 }
 
-pub fn Blocks.roll_back(edit self) {
-  for edit level in @levels { level.forest.roll_back() }
+fn roll_back<T: Owned + Equal>(edit levels: [Level], edit cells: Cells<T>) {
+  claim cells.is_committed()
+    and cells.roots() == (old cells).committed_roots()
+    and identical(cells.values, old cells.values)
+  claim every i, level in levels {
+    level.forest.is_committed()
+      and level.forest.roots() == (old levels)[i].forest.committed_roots()
+      and level.width == (old levels)[i].width
+  }
+
+  for edit level in levels { level.forest.roll_back() }
+  cells.roll_back()
+}
+
+// The claims are written in terms of these definitions, which are never compiled.
+
+// Every level is committed, and says only what's true of the cells that have these roots.
+pub spec fn Blocks.agrees_with(self, roots: [Int]) -> Bool {
+  all_agree(@levels, roots) and every level in @levels { level.forest.is_committed() }
+}
+
+spec fn all_agree(levels: [Level], roots: [Int]) -> Bool {
+  every level in levels { agrees(level.forest.roots(), level.width, roots) }
+}
+
+// Each block is tied, cell for cell, to the root of its tree.
+spec fn agrees(blocks: [Int], width: Int, roots: [Int]) -> Bool {
+  blocks.size == 2 * roots.size
+    and every place in 0..blocks.size { honors(roots, place, blocks[place], width) }
+}
+
+spec fn widens(levels: [Level]) -> Bool {
+  every i, level in levels { level.width > 0 and level.width == width_after(levels, i) }
+}
+
+spec fn width_after(levels: [Level], depth: Int) -> Int {
+  growth * (levels.get(depth - 1)?.width else 1)
+}
+
+spec fn have_same_commits(a: [Level], b: [Level]) -> Bool {
+  a.size == b.size and every i in 0..a.size {
+    a[i].width == b[i].width and a[i].forest.committed_roots() == b[i].forest.committed_roots()
+  }
 }

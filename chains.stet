@@ -13,8 +13,8 @@ pub spec fn includes(outer: [Int], inner: [Int]) -> Bool {
   }
 }
 
-pub spec fn label_at(labels: [Int], place: Int) -> Int {
-  labels.get(if place < labels.size { place } else { 2 * labels.size - 1 - place }) else -1
+pub spec fn label_at(labels: [Int], place: Int) -> Int? {
+  labels.get(if place < labels.size { place } else { 2 * labels.size - 1 - place })
 }
 
 // The two stretches' cells are grouped with each other at this distance from their starts.

@@ -9,7 +9,7 @@ import ./mirror
 
 // Positions count from 0. A call that reads requires a position inside the array, as an index does.
 pub type EquatedArray<T: Owned + Equal> { cells: Cells<T>, blocks: Blocks }
-  claim @cells.is_committed()
+  claim @cells.is_committed() and @blocks.agrees_with(@cells.roots())
 
 // Why a tie or a write was refused. The array is then as it was before the call.
 pub type Refusal =
@@ -108,15 +108,8 @@ fn EquatedArray.has_stretch(self, start: Int, length: Int) -> Bool {
   start >= 0 and length >= 0 and start <= @size() - length
 }
 
-// Makes all of a tie or none of it. A conflict may only appear through the tie's own earlier joins,
-// so it can't be found by comparing the stretches first.
 fn EquatedArray.tie_places(edit self, first: Int, second: Int, length: Int) fails Refusal {
   @blocks.tie(edit @cells, first, second, length) catch conflict {
-    @blocks.roll_back()
-    @cells.roll_back()
     fail :conflict(conflict.a, conflict.b)
   }
-
-  @blocks.commit()
-  @cells.commit()
 }

@@ -1,0 +1,98 @@
+// The lemmas behind the claims in blocks.stet.
+part of blocks
+
+proof fn still_honors(before: [Int], after: [Int], first: Int, second: Int, length: Int) {
+  require includes(after, before), honors(before, first, second, length)
+  claim honors(after, first, second, length)
+}
+
+proof fn still_agrees(blocks: [Int], width: Int, before: [Int], after: [Int]) {
+  require includes(after, before), agrees(blocks, width, before)
+  claim agrees(blocks, width, after)
+
+  prove every place in 0..blocks.size { honors(after, place, blocks[place], width) } by {
+    still_honors(before, after, place, blocks[place], width)
+  }
+}
+
+proof fn still_agree(levels: [Level], before: [Int], after: [Int]) {
+  require includes(after, before), all_agree(levels, before)
+  claim all_agree(levels, after)
+
+  prove every level in levels { agrees(level.forest.roots(), level.width, after) } by {
+    still_agrees(level.forest.roots(), level.width, before, after)
+  }
+}
+
+proof fn one_tree_is_tied(blocks: [Int], width: Int, roots: [Int], a: Int, b: Int) {
+  require agrees(blocks, width, roots),
+    0 <= a < blocks.size,
+    0 <= b < blocks.size,
+    blocks[a] == blocks[b]
+  claim honors(roots, a, b, width)
+}
+
+proof fn joined_blocks_agree(
+  before: [Int],
+  after: [Int],
+  width: Int,
+  roots: [Int],
+  a: Int,
+  b: Int,
+) {
+  require agrees(before, width, roots),
+    0 <= a < before.size,
+    0 <= b < before.size,
+    honors(roots, a, b, width)
+  require is_attached(before, after, before[a], before[b])
+    or is_attached(before, after, before[b], before[a])
+  claim agrees(after, width, roots)
+}
+
+proof fn honors_further(
+  labels: [Int],
+  first: Int,
+  second: Int,
+  done: Int,
+  offset: Int,
+  width: Int,
+) {
+  require 0 <= offset <= done,
+    honors(labels, first, second, done),
+    honors(labels, first + offset, second + offset, width)
+  claim honors(labels, first, second, offset + width)
+
+  prove every k in 0..offset + width { honors_at(labels, first, second, k) } by {
+    if k >= offset {
+      prove honors_at(labels, first + offset, second + offset, k - offset)
+    }
+  }
+}
+
+proof fn honors_part(labels: [Int], first: Int, second: Int, length: Int, offset: Int, width: Int) {
+  require 0 <= offset <= length - width, honors(labels, first, second, length)
+  claim honors(labels, first + offset, second + offset, width)
+
+  prove every k in 0..width { honors_at(labels, first + offset, second + offset, k) } by {
+    prove honors_at(labels, first, second, offset + k)
+  }
+}
+
+proof fn part_is_implied(
+  before: [Int],
+  first: Int,
+  second: Int,
+  length: Int,
+  now: [Int],
+  offset: Int,
+  width: Int,
+) {
+  require 0 <= offset <= length - width, is_implied(before, first, second, length, now)
+  claim every labels: List<Int> {
+    if includes(labels, before) and honors(labels, first, second, length) {
+      includes(labels, now) and honors(labels, first + offset, second + offset, width)
+    }
+  } by {
+    honors_part(labels, first, second, length, offset, width)
+  }
+}
