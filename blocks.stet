@@ -7,7 +7,7 @@
 // than it has blocks, so all the accepted ties together go down from it only that many times.
 part proofs/blocks
 
-import ./cells { Cells, Conflict }
+import ./cells { Cells, Conflict, is_merged }
 import ./chains { connects, honors, honors_at, includes, is_implied }
 import ./forest { Forest, is_attached }
 
@@ -47,9 +47,9 @@ pub fn Blocks.tie<T: Owned + Equal>(
   claim if fails Conflict { a, b } {
     cells.roots() == before
       and connects(before, first, second, length, a, b)
-      and cells.disagree(a, b)
+      and cells.disagree(before, a, b)
   } else {
-    includes(cells.roots(), before)
+    is_merged(cells.roots(), before)
       and honors(cells.roots(), first, second, length)
       and is_implied(before, first, second, length, cells.roots())
   }
@@ -106,9 +106,9 @@ fn tie_through<T: Owned + Equal>(
     and cells.committed_roots() == (old cells).committed_roots()
   claim have_same_commits(levels, old levels)
   claim if fails Conflict { a, b } {
-    connects(before, first, second, length, a, b) and cells.disagree(a, b)
+    connects(before, first, second, length, a, b) and cells.disagree(before, a, b)
   } else {
-    includes(cells.roots(), before)
+    is_merged(cells.roots(), before)
       and honors(cells.roots(), first, second, length)
       and is_implied(before, first, second, length, cells.roots())
       and all_agree(levels, cells.roots())
@@ -124,7 +124,7 @@ fn tie_through<T: Owned + Equal>(
       and cells.committed_roots() == (old cells).committed_roots()
     invariant have_same_commits(levels, old levels) and all_agree(levels, cells.roots())
     invariant 0 <= done <= length and honors(cells.roots(), first, second, done)
-    invariant includes(cells.roots(), before)
+    invariant is_merged(cells.roots(), before)
       and is_implied(before, first, second, length, cells.roots())
 
     offset = min(done, length - width)  // The last block overlaps the one before it.

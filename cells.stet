@@ -1,4 +1,6 @@
 // The array's positions, one by one: which group each is in, and what each group holds.
+part proofs/cells
+
 import ./chains { connects, honors, honors_at, includes, is_implied }
 import ./forest { Forest, is_attached, is_root }
 import ./mirror { position_at }
@@ -62,6 +64,7 @@ pub fn Cells.write(edit self, position: Int, take value: T) -> Bool {
   holder = @root(position)
   if @values[holder] is some(known) { return known == value }
   @values[holder] = value
+  prove if has_exact_equality(@values) { has_exact_equality(old @values) }
   @counts.free -= 1
   @committed_counts = @counts
   proof write_is_counted(@roots(), old @values, @values, holder)
@@ -75,7 +78,7 @@ pub fn Cells.join(edit self, first: Int, second: Int) fails Conflict {
 
   claim identical(@values, old @values) and @committed_roots() == old @committed_roots()
   claim if fails Conflict { a, b } {
-    @roots() == before and a == before[first] and b == before[second] and @disagree(a, b)
+    @roots() == before and a == before[first] and b == before[second] and @disagree(before, a, b)
   } else {
     is_attached(before, @roots(), before[first], before[second])
       or is_attached(before, @roots(), before[second], before[first])
@@ -112,16 +115,16 @@ pub fn Cells.join_stretches(edit self, first: Int, second: Int, length: Int) fai
   spec before = old @roots()
 
   claim identical(@values, old @values) and @committed_roots() == old @committed_roots()
-  claim includes(@roots(), before)
+  claim is_merged(@roots(), before)
   claim if fails Conflict { a, b } {
-    connects(before, first, second, length, a, b) and @disagree(a, b)
+    connects(before, first, second, length, a, b) and @disagree(before, a, b)
   } else {
     honors(@roots(), first, second, length) and is_implied(before, first, second, length, @roots())
   }
 
   for offset in 0..length {
     invariant identical(@values, old @values) and @committed_roots() == old @committed_roots()
-    invariant includes(@roots(), before) and honors(@roots(), first, second, offset)
+    invariant is_merged(@roots(), before) and honors(@roots(), first, second, offset)
     invariant is_implied(before, first, second, length, @roots())
 
     p = position_at(first + offset, @size())
@@ -161,16 +164,40 @@ pub spec fn Cells.committed_roots(self) -> [Int] { @forest.committed_roots() }
 
 pub spec fn Cells.is_committed(self) -> Bool { @forest.is_committed() }
 
-// Both positions store a value, and the values differ.
-pub spec fn Cells.disagree(self, a: Int, b: Int) -> Bool {
-  @values.get(a) is some(some(x)) and @values.get(b) is some(some(y)) and x != y
+// Groups have only been joined, so none has split, and no position has become a root.
+pub spec fn is_merged(after: [Int], before: [Int]) -> Bool {
+  includes(after, before) and every p in 0..after.size {
+    if after[p] == p { before[p] == p }
+  }
+}
+
+// Both positions are among these roots, and their values differ.
+pub spec fn Cells.disagree(self, roots: [Int], a: Int, b: Int) -> Bool {
+  is_root(roots, a)
+    and is_root(roots, b)
+    and @values.get(a) is some(some(x))
+    and @values.get(b) is some(some(y))
+    and x != y
+}
+
+// Whether those of the values that are equal are also identical. That's always so for integers and
+// text, but not for 0.0 and -0.0, or for a type with its own `==`. An importer has to prove the
+// claims below Cells for its own type, so they mustn't assume anything about `==`.
+pub spec fn has_exact_equality<T: Owned + Equal>(values: [T?]) -> Bool {
+  every a in values {
+    every b in values {
+      if a == b { identical(a, b) }
+    }
+  }
 }
 
 // A value that's stored anywhere in a group is at its root too, and the counts are right.
 spec fn is_sound<T: Owned + Equal>(roots: [Int], values: [T?], counts: Counts) -> Bool {
   roots.size == values.size
     and (every p in 0..roots.size { is_root(roots, roots[p]) })
-    and (every p in 0..roots.size { values[p] is none or values[roots[p]] == values[p] })
+    and (every p in 0..roots.size { values[p] is none or values[roots[p]] is not none })
+    and (not has_exact_equality(values)
+      or every p in 0..roots.size { values[p] is none or identical(values[roots[p]], values[p]) })
     and counts.groups == root_count(roots)
     and counts.free == free_root_count(roots, values)
 }
@@ -183,51 +210,4 @@ spec fn free_root_count<T: Owned + Equal>(roots: [Int], values: [T?]) -> Int {
 
 spec fn is_free_root<T: Owned + Equal>(roots: [Int], values: [T?], p: Int) -> Bool {
   is_root(roots, p) and p < values.size and values[p] is none
-}
-
-proof fn write_is_counted<T: Owned + Equal>(roots: [Int], before: [T?], after: [T?], root: Int) {
-  require is_free_root(roots, before, root), not is_free_root(roots, after, root)
-  require before.size == after.size
-  require every p in 0..before.size { p == root or (before[p] is none) == (after[p] is none) }
-  claim free_root_count(roots, after) == free_root_count(roots, before) - 1
-
-  count_differs_at(
-    range_list(0, roots.size),
-    root,
-    p => is_free_root(roots, before, p),
-    p => is_free_root(roots, after, p),
-  )
-}
-
-proof fn join_is_counted<T: Owned + Equal>(
-  before: [Int],
-  after: [Int],
-  values: [T?],
-  child: Int,
-  parent: Int,
-) {
-  require is_root(before, child),
-    is_root(before, parent),
-    child != parent,
-    values.size == before.size
-  claim if is_attached(before, after, child, parent) {
-    root_count(after) == root_count(before) - 1
-      and free_root_count(after, values)
-        == free_root_count(before, values) - Int(values[child] is none)
-  }
-
-  if is_attached(before, after, child, parent) {
-    count_differs_at(
-      range_list(0, before.size),
-      child,
-      p => is_root(before, p),
-      p => is_root(after, p),
-    )
-    count_differs_at(
-      range_list(0, before.size),
-      child,
-      p => is_free_root(before, values, p),
-      p => is_free_root(after, values, p),
-    )
-  }
 }

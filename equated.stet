@@ -3,8 +3,11 @@
 
 pub module
 
+part proofs/equated
+
 import ./blocks { Blocks }
-import ./cells { Cells }
+import ./cells { Cells, has_exact_equality, is_merged }
+import ./chains { honors, honors_at, includes }
 import ./mirror
 
 // Positions count from 0. A call that reads requires a position inside the array, as an index does.
@@ -32,29 +35,40 @@ Refusal is Shown {
 
 // Makes an array with no ties and no values.
 pub fn EquatedArray.new(size: Size) -> EquatedArray<T> {
+  claim result.grouping() == range_list(0, size)
+  claim every p in 0..size { result.known(p) is none }
+
   EquatedArray { cells: Cells.new(size), blocks: Blocks.new() }
 }
 
 pub fn EquatedArray.size(self) -> Size { @cells.size() }
 
 // Returns the number of groups that have no value yet. Each can be filled independently.
-pub fn EquatedArray.free_choices(self) -> Int { @cells.counts.free }
+pub fn EquatedArray.free_choices(self) -> Int {
+  claim result == range_list(0, @size()).count(p => @is_leader(p) and @known(p) is none)
+
+  @cells.counts.free
+}
 
 // Returns the value that was set at a position, or at any that's tied to it.
 pub fn EquatedArray.value(self, position: Int) -> read T? {
   require 0 <= position < @size()
+  claim identical(result, @known(position))
 
   @cells.value(position)
 }
 
 // Returns the value of every position, in order.
 pub fn EquatedArray.values<T: Owned + Equal + Copy>(self) -> List<T?> {
+  claim result.size == @size() and every p in 0..@size() { identical(result[p], @known(p)) }
+
   List.filled_by(@size(), position => @value(position))
 }
 
 // Returns whether a chain of ties connects two positions. Holding equal values doesn't tie them.
 pub fn EquatedArray.are_tied(self, a: Int, b: Int) -> Bool {
   require 0 <= a < @size(), 0 <= b < @size()
+  claim result == (@grouping()[a] == @grouping()[b])
 
   @cells.root(a) == @cells.root(b)
 }
@@ -67,7 +81,11 @@ pub fn EquatedArray.group(self, position: Int) -> List<Int> {
 }
 
 // Returns the number of groups, with or without a value.
-pub fn EquatedArray.group_count(self) -> Int { @cells.counts.groups }
+pub fn EquatedArray.group_count(self) -> Int {
+  claim result == range_list(0, @size()).count(p => @is_leader(p))
+
+  @cells.counts.groups
+}
 
 // Returns every group, ordered by their first positions. A position that's tied to no other is a
 // group of its own.
@@ -85,6 +103,21 @@ pub fn EquatedArray.groups(self) -> List<List<Int>> {
 
 // Fills a position, and so every position that's tied to it, now or later.
 pub fn EquatedArray.set(edit self, position: Int, take value: T) fails Refusal {
+  claim (fails :out_of_range) == not (0 <= position < @size())
+  claim (fails :already_known(_))
+    == ((old self).known(position) is some(known) and known != old value)
+  claim never fails :conflict(_, _)
+  claim @grouping() == old @grouping()
+  claim every p in 0..@size() {
+    if succeeds and (old self).known(position) is none and @are_tied(p, position) {
+      identical(@known(p), some(old value))
+    } else {
+      identical(@known(p), (old self).known(p))
+    }
+  }
+
+  claim if fails { identical(self, old self) }
+
   if not (0 <= position < @size()) { fail :out_of_range }
   if not @cells.write(position, value) { fail :already_known(position) }
 }
@@ -92,7 +125,18 @@ pub fn EquatedArray.set(edit self, position: Int, take value: T) fails Refusal {
 // Declares that the stretch that starts at `second` repeats the one that starts at `first`. They
 // may overlap.
 pub fn EquatedArray.tie(edit self, first: Int, second: Int, length: Int) fails Refusal {
+  spec tie = Tie { first, second, length, is_reversed: false }
+  claim (fails :out_of_range) == not tie.fits(@size())
+  claim never fails :already_known(_)
+  claim if fails :conflict(a, b) { (old self).would_conflict(tie, a, b) }
+  claim if succeeds {
+    @adds(tie, old self) and @keeps_values_of(old self)
+  } else {
+    @reads_like(old self)
+  }
+
   if not (@has_stretch(first, length) and @has_stretch(second, length)) { fail :out_of_range }
+  proof places_match(tie, @size(), second)
   @tie_places(first, second, length)
 }
 
@@ -100,8 +144,20 @@ pub fn EquatedArray.tie(edit self, first: Int, second: Int, length: Int) fails R
 // named by its lowest position, so `first` is tied to `second + length - 1`. A stretch that mirrors
 // itself is a palindrome.
 pub fn EquatedArray.tie_reversed(edit self, first: Int, second: Int, length: Int) fails Refusal {
+  spec tie = Tie { first, second, length, is_reversed: true }
+  claim (fails :out_of_range) == not tie.fits(@size())
+  claim never fails :already_known(_)
+  claim if fails :conflict(a, b) { (old self).would_conflict(tie, a, b) }
+  claim if succeeds {
+    @adds(tie, old self) and @keeps_values_of(old self)
+  } else {
+    @reads_like(old self)
+  }
+
   if not (@has_stretch(first, length) and @has_stretch(second, length)) { fail :out_of_range }
-  @tie_places(first, mirror.reversed_start(second, length, @size()), length)
+  start = mirror.reversed_start(second, length, @size())
+  proof places_match(tie, @size(), start)
+  @tie_places(first, start, length)
 }
 
 fn EquatedArray.has_stretch(self, start: Int, length: Int) -> Bool {
@@ -112,4 +168,83 @@ fn EquatedArray.tie_places(edit self, first: Int, second: Int, length: Int) fail
   @blocks.tie(edit @cells, first, second, length) catch conflict {
     fail :conflict(conflict.a, conflict.b)
   }
+
+  proof values_are_kept(old self, self)
+}
+
+// The claims are written in terms of these definitions, which are never compiled.
+
+// A label for each position, which is the same for two positions exactly when they're tied.
+pub spec fn EquatedArray.grouping(self) -> [Int] { @cells.roots() }
+
+// The value that a position shows.
+pub spec fn EquatedArray.known(self, position: Int) -> T? {
+  try @cells.values.get(try @grouping().get(position))
+}
+
+// Each group has exactly one leader, so counting leaders counts groups.
+pub spec fn EquatedArray.is_leader(self, position: Int) -> Bool {
+  @grouping().get(position) == position
+}
+
+pub proof fn each_group_has_one_leader<T: Owned + Equal>(array: EquatedArray<T>, p: Int) {
+  require 0 <= p < array.size()
+  claim any q in 0..array.size() { array.is_leader(q) and array.are_tied(p, q) }
+  claim every q in 0..array.size() {
+    if array.is_leader(p) and array.is_leader(q) and array.are_tied(p, q) { p == q }
+  }
+}
+
+pub spec data Tie { first: Int, second: Int, length: Int, is_reversed: Bool }
+
+pub spec fn Tie.fits(self, size: Int) -> Bool {
+  @length >= 0
+    and 0 <= @first
+    and @first + @length <= size
+    and 0 <= @second
+    and @second + @length <= size
+}
+
+// The position that's declared equal to `first + offset`.
+pub spec fn Tie.partner(self, offset: Int) -> Int {
+  if @is_reversed { @second + @length - 1 - offset } else { @second + offset }
+}
+
+pub spec fn Tie.holds_in(self, labels: [Int]) -> Bool {
+  every offset in 0..@length { labels.get(@first + offset) == labels.get(@partner(offset)) }
+}
+
+// The old ties and the new one hold, and nothing is tied unless a chain of them connects it.
+pub spec fn EquatedArray.adds(self, tie: Tie, before: EquatedArray<T>) -> Bool {
+  includes(@grouping(), before.grouping())
+    and tie.holds_in(@grouping())
+    and every labels: List<Int> {
+      if includes(labels, before.grouping()) and tie.holds_in(labels) {
+        includes(labels, @grouping())
+      }
+    }
+}
+
+// No value is lost or changed, and each is one that its group's leader already showed. If two
+// values can be equal without being identical, as 0.0 and -0.0 are, a group may keep either.
+pub spec fn EquatedArray.keeps_values_of(self, before: EquatedArray<T>) -> Bool {
+  (every p in 0..@size() { before.known(p) is none or @known(p) is not none })
+    and (not has_exact_equality(before.cells.values) or every p in 0..@size() {
+      before.known(p) is none or identical(@known(p), before.known(p))
+    })
+    and every p in 0..@size() {
+      identical(@known(p), before.known(@grouping().get(p) else p))
+    }
+}
+
+// Positions a and b hold different values, and with this tie a chain would connect them.
+pub spec fn EquatedArray.would_conflict(self, tie: Tie, a: Int, b: Int) -> Bool {
+  @known(a) is some(x) and @known(b) is some(y) and x != y and every labels: List<Int> {
+    if includes(labels, @grouping()) and tie.holds_in(labels) { labels.get(a) == labels.get(b) }
+  }
+}
+
+// The two arrays have the same groups and values, and so the same counts.
+pub spec fn EquatedArray.reads_like(self, other: EquatedArray<T>) -> Bool {
+  @grouping() == other.grouping() and every p in 0..@size() { identical(@known(p), other.known(p)) }
 }
