@@ -76,6 +76,7 @@ fn Blocks.make_levels<T: Owned + Equal>(edit self, cells: Cells<T>, length: Int)
     invariant 0 <= depth <= @levels.size and width == width_after(@levels, depth)
     invariant depth == 0 or @levels[depth - 1].width <= length
     invariant widens(@levels) and @agrees_with(cells.roots())
+    decreases length - width
 
     if depth == @levels.size {
       @levels.push(Level { width, forest: Forest.new(2 * cells.size()) })
@@ -126,6 +127,7 @@ fn tie_through<T: Owned + Equal>(
     invariant 0 <= done <= length and honors(cells.roots(), first, second, done)
     invariant is_merged(cells.roots(), before)
       and is_implied(before, first, second, length, cells.roots())
+    decreases length - done
 
     offset = min(done, length - width)  // The last block overlaps the one before it.
     a = levels[top].forest.root(first + offset)

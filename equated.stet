@@ -107,6 +107,7 @@ pub fn EquatedArray.set(edit self, position: Int, take value: T) fails Refusal {
   claim (fails :already_known(_))
     == ((old self).known(position) is some(known) and known != old value)
   claim never fails :conflict(_, _)
+  claim terminates
   claim @grouping() == old @grouping()
   claim every p in 0..@size() {
     if succeeds and (old self).known(position) is none and @are_tied(p, position) {
@@ -128,6 +129,7 @@ pub fn EquatedArray.tie(edit self, first: Int, second: Int, length: Int) fails R
   spec tie = Tie { first, second, length, is_reversed: false }
   claim (fails :out_of_range) == not tie.fits(@size())
   claim never fails :already_known(_)
+  claim terminates
   claim if fails :conflict(a, b) { (old self).would_conflict(tie, a, b) }
   claim if succeeds {
     @adds(tie, old self) and @keeps_values_of(old self)
@@ -147,6 +149,7 @@ pub fn EquatedArray.tie_reversed(edit self, first: Int, second: Int, length: Int
   spec tie = Tie { first, second, length, is_reversed: true }
   claim (fails :out_of_range) == not tie.fits(@size())
   claim never fails :already_known(_)
+  claim terminates
   claim if fails :conflict(a, b) { (old self).would_conflict(tie, a, b) }
   claim if succeeds {
     @adds(tie, old self) and @keeps_values_of(old self)
