@@ -74,7 +74,6 @@ fn Blocks.make_levels<T: Owned + Equal>(edit self, cells: Cells<T>, length: Int)
   var depth = 0, width = growth
   while width <= length {
     invariant 0 <= depth <= @levels.size and width == width_after(@levels, depth)
-    invariant depth == 0 or @levels[depth - 1].width <= length
     invariant widens(@levels) and @agrees_with(cells.roots())
     decreases length - width
 
@@ -121,9 +120,9 @@ fn tie_through<T: Owned + Equal>(
   width = levels[top].width
   var done = 0
   while done < length {
-    invariant identical(cells.values, old cells.values)
-      and cells.committed_roots() == (old cells).committed_roots()
     invariant have_same_commits(levels, old levels) and all_agree(levels, cells.roots())
+
+    // The first `done` cells are tied, and so far nothing is tied that the tie doesn't imply.
     invariant 0 <= done <= length and honors(cells.roots(), first, second, done)
     invariant is_merged(cells.roots(), before)
       and is_implied(before, first, second, length, cells.roots())

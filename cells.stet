@@ -64,7 +64,6 @@ pub fn Cells.write(edit self, position: Int, take value: T) -> Bool {
   holder = @root(position)
   if @values[holder] is some(known) { return known == value }
   @values[holder] = value
-  prove if has_exact_equality(@values) { has_exact_equality(old @values) }
   @counts.free -= 1
   @committed_counts = @counts
   proof write_is_counted(@roots(), old @values, @values, holder)
@@ -123,7 +122,6 @@ pub fn Cells.join_stretches(edit self, first: Int, second: Int, length: Int) fai
   }
 
   for offset in 0..length {
-    invariant identical(@values, old @values) and @committed_roots() == old @committed_roots()
     invariant is_merged(@roots(), before) and honors(@roots(), first, second, offset)
     invariant is_implied(before, first, second, length, @roots())
 

@@ -66,8 +66,6 @@ pub fn Forest.attach(edit self, child: Int, parent: Int) {
   @links[parent] += link - 1
   @links[child] = parent + 1
   @shape = proof_only(attached(@shape, child, parent))
-  prove undone(@links, @journal[@journal.size - 1]) == old @links
-  prove @journal[..@journal.size - 1] == old @journal
 }
 
 // Visits the two former roots of each join that was made since the last commit.
@@ -88,6 +86,7 @@ pub fn Forest.roll_back(edit self) {
   claim @roots() == old @committed_roots() and @is_committed()
 
   while @journal.pop() is some(join) {
+    // Undoing what's left of the journal always leads to the same links.
     invariant rewound(@links, @journal) == rewound(old @links, old @journal)
 
     parent = @links[join.child] - 1

@@ -113,7 +113,5 @@ proof fn closure_is_least(
     is_closure(start.grouping(), others, other.grouping())
   claim includes(other.grouping(), one.grouping())
 
-  prove every tie in ties { others.has(tie) }
   prove all_hold(ties, other.grouping())
-  prove every label in other.grouping() { 0 <= label < other.size() }
 }

@@ -9,19 +9,11 @@ proof fn still_honors(before: [Int], after: [Int], first: Int, second: Int, leng
 proof fn still_agrees(blocks: [Int], width: Int, before: [Int], after: [Int]) {
   require includes(after, before), agrees(blocks, width, before)
   claim agrees(blocks, width, after)
-
-  prove every place in 0..blocks.size { honors(after, place, blocks[place], width) } by {
-    still_honors(before, after, place, blocks[place], width)
-  }
 }
 
 proof fn still_agree(levels: [Level], before: [Int], after: [Int]) {
   require includes(after, before), all_agree(levels, before)
   claim all_agree(levels, after)
-
-  prove every level in levels { agrees(level.forest.roots(), level.width, after) } by {
-    still_agrees(level.forest.roots(), level.width, before, after)
-  }
 }
 
 proof fn one_tree_is_tied(blocks: [Int], width: Int, roots: [Int], a: Int, b: Int) {
@@ -61,21 +53,6 @@ proof fn honors_further(
     honors(labels, first, second, done),
     honors(labels, first + offset, second + offset, width)
   claim honors(labels, first, second, offset + width)
-
-  prove every k in 0..offset + width { honors_at(labels, first, second, k) } by {
-    if k >= offset {
-      prove honors_at(labels, first + offset, second + offset, k - offset)
-    }
-  }
-}
-
-proof fn honors_part(labels: [Int], first: Int, second: Int, length: Int, offset: Int, width: Int) {
-  require 0 <= offset <= length - width, honors(labels, first, second, length)
-  claim honors(labels, first + offset, second + offset, width)
-
-  prove every k in 0..width { honors_at(labels, first + offset, second + offset, k) } by {
-    prove honors_at(labels, first, second, offset + k)
-  }
 }
 
 proof fn part_is_implied(
@@ -92,7 +69,5 @@ proof fn part_is_implied(
     if includes(labels, before) and honors(labels, first, second, length) {
       includes(labels, now) and honors(labels, first + offset, second + offset, width)
     }
-  } by {
-    honors_part(labels, first, second, length, offset, width)
   }
 }

@@ -39,11 +39,5 @@ proof fn join_is_counted<T: Owned + Equal>(
       p => is_root(before, p),
       p => is_root(after, p),
     )
-    count_differs_at(
-      range_list(0, before.size),
-      child,
-      p => is_free_root(before, values, p),
-      p => is_free_root(after, values, p),
-    )
   }
 }

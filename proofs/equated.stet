@@ -9,19 +9,6 @@ proof fn places_match(tie: Tie, size: Int, start: Int) {
     if labels.size == size {
       tie.holds_in(labels) == honors(labels, tie.first, start, tie.length)
     }
-  } by {
-    places_match_in(tie, labels, start)
-  }
-}
-
-proof fn places_match_in(tie: Tie, labels: [Int], start: Int) {
-  require tie.fits(labels.size),
-    start == if tie.is_reversed { 2 * labels.size - tie.second - tie.length } else { tie.second }
-  claim tie.holds_in(labels) == honors(labels, tie.first, start, tie.length)
-
-  prove every offset in 0..tie.length {
-    honors_at(labels, tie.first, start, offset)
-      == (labels.get(tie.first + offset) == labels.get(tie.partner(offset)))
   }
 }
 
@@ -29,13 +16,4 @@ proof fn values_are_kept<T: Owned + Equal>(before: EquatedArray<T>, after: Equat
   require is_merged(after.grouping(), before.grouping()),
     identical(after.cells.values, before.cells.values)
   claim after.keeps_values_of(before)
-
-  prove every p in 0..after.size() {
-    after.grouping()[before.grouping()[p]] == after.grouping()[p]
-  }
-
-  prove every p in 0..after.size() {
-    q = after.grouping()[p]
-    after.grouping()[before.grouping()[q]] == q
-  }
 }
