@@ -122,3 +122,18 @@ test "a refusal explains itself" {
   expect "{Refusal.already_known(1)}" == "position 1 already has a different value"
   expect "{Refusal.out_of_range}" == "the stretch or position isn't inside the array"
 }
+
+test "values are compared by ==, so NaNs conflict and the two zeros don't" {
+  var array = EquatedArray<F64>.new(4)
+  for position, value in [0.0, -0.0, 0.0 / 0.0, 0.0 / 0.0] { array.set(position, value) }
+  array.tie(0, 1, 1)
+  expect array.value(0) == 0.0 and array.value(1) == 0.0
+  expect array.tie(2, 3, 1) fails :conflict(2, 3)
+}
+
+test "a copy can be changed without touching the original" {
+  array = array_of("a.")
+  var trial = copy array
+  trial.tie(0, 1, 1)
+  expect shown(trial) == "aa" and shown(array) == "a."
+}
