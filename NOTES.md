@@ -11,3 +11,9 @@
 4. A refused tie or write changes nothing.
 5. The count of free choices is exact.
 6. Declaring long ties over and over doesn't cost me a visit to every cell each time.
+
+## Other rules
+- Holding equal values doesn't tie two positions. Tying them is allowed, and so is writing the value that a group already has.
+- A tie of length 0 is accepted and does nothing, if both its starts are from 0 to the array's size.
+- Values are compared by `==`. So a NaN conflicts with another NaN, and a group that's given both 0.0 and -0.0 shows just one of them.
+- The positions in a `:conflict` are members of the two groups that disagree. They needn't be inside the tie's stretches, or be where the values were written.
