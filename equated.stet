@@ -41,7 +41,11 @@ pub fn EquatedArray.new(size: Size) -> EquatedArray<T> {
   EquatedArray { cells: Cells.new(size), blocks: Blocks.new() }
 }
 
-pub fn EquatedArray.size(self) -> Size { @cells.size() }
+pub fn EquatedArray.size(self) -> Size {
+  claim result == @grouping().size
+
+  @cells.size()
+}
 
 // Returns the number of groups that have no value yet. Each can be filled independently.
 pub fn EquatedArray.free_choices(self) -> Int {
