@@ -54,9 +54,10 @@ On a million cells, a million random ties that average 250,000 cells each take a
 - A tie or a write inside the array is refused only if it would give one group two different values, and a refusal leaves every position tied as it was, with the value that it had.
 - `free_choices` and `group_count` are exact.
 - Every tie and write comes to an end.
+- `value` and `are_tied` take O(log n) steps, and the counts O(1). For integers, `set` takes O(log n) steps, and `values` O(n log n).
 
 The proofs are checked for integers, text, floats and two kinds of record, apart from the law about order, which is checked for integers. Where values can be equal without being identical, as 0.0 and -0.0 are, a tie is proved to leave each group one of its values, but not that they were all equal.
 
 The proofs cover calls that return or are refused. Some indexes and sums inside the package are checked as it runs, so a bug there would panic.
 
-The lists from `group` and `groups` are only tested, against a plain model (tests/model.tests). So is the skipping of blocks that makes long ties fast, and the bounds on time and memory aren't proved.
+The lists from `group` and `groups` are only tested, against a plain model (tests/model.tests). So is the skipping of blocks that makes long ties fast, and the bounds on a tie's time and on memory aren't proved.

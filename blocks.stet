@@ -16,6 +16,7 @@ import ./forest { Forest, is_attached }
 const growth = 8
 
 type Level { width: Int, forest: Forest }
+  claim @forest.is_balanced()
 
 // The levels go from narrow to wide. Each is made when a tie is first long enough to use it.
 pub type Blocks { levels: List<Level> }

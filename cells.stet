@@ -1,6 +1,8 @@
 // The array's positions, one by one: which group each is in, and what each group holds.
 part proofs/cells
 
+import cost
+import ./logarithm { log2 }
 import ./chains { connects, honors, honors_at, includes, is_implied }
 import ./forest { Forest, is_attached, is_root }
 import ./mirror { position_at }
@@ -17,6 +19,8 @@ pub type Cells<T: Owned + Equal> {
 }
   claim is_sound(@forest.roots(), @values, @counts)
   claim is_sound(@forest.committed_roots(), @values, @committed_counts)
+  claim is_nearly_balanced(@forest.roots(), @forest.skews(), @values)
+  claim is_nearly_balanced(@forest.committed_roots(), @forest.committed_skews(), @values)
 
 // The number of groups, and of those that have no value.
 pub data Counts { groups: Int, free: Int }
@@ -40,7 +44,13 @@ pub fn Cells.new(size: Size) -> Cells<T> {
 
 pub fn Cells.size(self) -> Size { @values.size }
 
-pub fn Cells.root(self, position: Int) -> Int { @forest.root(position) }
+pub fn Cells.root(self, position: Int) -> Int {
+  require 0 <= position < @size()
+  claim result == @roots()[position]
+  claim cost.steps() <= log2(@size()) + 2
+
+  @forest.root(position)
+}
 
 pub fn Cells.value(self, position: Int) -> read T? { try @values[@root(position)] }
 
@@ -198,6 +208,14 @@ spec fn is_sound<T: Owned + Equal>(roots: [Int], values: [T?], counts: Counts) -
       or every p in 0..roots.size { values[p] is none or identical(values[roots[p]], values[p]) })
     and counts.groups == root_count(roots)
     and counts.free == free_root_count(roots, values)
+}
+
+// A position's path has at most one link more than in a balanced tree, and none until it has a
+// value.
+spec fn is_nearly_balanced<T: Owned + Equal>(roots: [Int], skews: [Int], values: [T?]) -> Bool {
+  every p in 0..roots.size {
+    (skews.get(p) else 0) <= Int(values.get(roots[p]) is some(some(_)))
+  }
 }
 
 spec fn root_count(roots: [Int]) -> Int { range_list(0, roots.size).count(p => is_root(roots, p)) }

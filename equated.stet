@@ -5,6 +5,8 @@ pub module
 
 part proofs/equated
 
+import cost
+import ./logarithm { log2 }
 import ./blocks { Blocks }
 import ./cells { Cells, has_exact_equality, is_merged }
 import ./chains { honors, honors_at, includes }
@@ -50,6 +52,7 @@ pub fn EquatedArray.size(self) -> Size {
 // Returns the number of groups that have no value yet. Each can be filled independently.
 pub fn EquatedArray.free_choices(self) -> Int {
   claim result == range_list(0, @size()).count(p => @is_leader(p) and @known(p) is none)
+  claim cost.steps() == 0
 
   @cells.counts.free
 }
@@ -58,6 +61,7 @@ pub fn EquatedArray.free_choices(self) -> Int {
 pub fn EquatedArray.value(self, position: Int) -> read T? {
   require 0 <= position < @size()
   claim identical(result, @known(position))
+  claim cost.steps() <= log2(@size()) + 2
 
   @cells.value(position)
 }
@@ -73,6 +77,7 @@ pub fn EquatedArray.values<T: Owned + Equal + Copy>(self) -> List<T?> {
 pub fn EquatedArray.are_tied(self, a: Int, b: Int) -> Bool {
   require 0 <= a < @size(), 0 <= b < @size()
   claim result == (@grouping()[a] == @grouping()[b])
+  claim cost.steps() <= 2 * (log2(@size()) + 2)
 
   @cells.root(a) == @cells.root(b)
 }
@@ -87,6 +92,7 @@ pub fn EquatedArray.group(self, position: Int) -> List<Int> {
 // Returns the number of groups, with or without a value.
 pub fn EquatedArray.group_count(self) -> Int {
   claim result == range_list(0, @size()).count(p => @is_leader(p))
+  claim cost.steps() == 0
 
   @cells.counts.groups
 }
