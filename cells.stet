@@ -3,7 +3,7 @@ part proofs/cells
 
 import cost
 import ./logarithm { log2 }
-import ./chains { connects, honors, honors_at, includes, is_implied }
+import ./chains { connects, honors, honors_at, includes, is_implied, group_of }
 import ./forest { Forest, is_attached, is_root }
 import ./mirror { position_at }
 import ./rings { Rings }
@@ -19,6 +19,7 @@ pub type Cells<T: Owned + Equal> {
 }
   claim is_sound(@forest.roots(), @values, @counts)
   claim is_sound(@forest.committed_roots(), @values, @committed_counts)
+  claim @rings.labels() == @forest.committed_roots()
   claim is_nearly_balanced(@forest.roots(), @forest.skews(), @values)
   claim is_nearly_balanced(@forest.committed_roots(), @forest.committed_skews(), @values)
 
@@ -54,7 +55,12 @@ pub fn Cells.root(self, position: Int) -> Int {
 
 pub fn Cells.value(self, position: Int) -> read T? { try @values[@root(position)] }
 
-pub fn Cells.group(self, position: Int) -> List<Int> { @rings.members(position) }
+pub fn Cells.group(self, position: Int) -> List<Int> {
+  require 0 <= position < @size()
+  claim result == group_of(@committed_roots(), position)
+
+  @rings.members(position)
+}
 
 // Gives a position's group a value, or returns false if it already has a different one. A write
 // can't be rolled back, so every join has to have been committed.
@@ -151,7 +157,13 @@ pub fn Cells.join_stretches(edit self, first: Int, second: Int, length: Int) fai
 pub fn Cells.commit(edit self) {
   claim @roots() == old @roots() and @is_committed() and identical(@values, old @values)
 
-  @forest.each_new_join((a, b) => @rings.merge(a, b))
+  for index in 0..@forest.new_join_count() {
+    invariant @rings.labels() == @forest.roots_after(index)
+
+    (child, parent) = @forest.new_join(index)
+    @rings.merge(child, parent)
+  }
+
   @forest.commit()
   @committed_counts = @counts
 }

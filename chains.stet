@@ -13,6 +13,11 @@ pub spec fn includes(outer: [Int], inner: [Int]) -> Bool {
   }
 }
 
+// The positions that are in one group with this one, in ascending order.
+pub spec fn group_of(labels: [Int], position: Int) -> [Int] {
+  range_list(0, labels.size).filter(p => labels.get(p) == labels.get(position))
+}
+
 pub spec fn label_at(labels: [Int], place: Int) -> Int? {
   labels.get(if place < labels.size { place } else { 2 * labels.size - 1 - place })
 }
@@ -40,4 +45,14 @@ pub spec fn is_implied(before: [Int], first: Int, second: Int, length: Int, afte
       includes(labels, after)
     }
   }
+}
+
+pub proof fn group_is_listed(labels: [Int], position: Int) {
+  spec listed = group_of(labels, position)
+  claim every p in listed { 0 <= p < labels.size and labels[p] == labels.get(position) }
+  claim every p in 0..labels.size {
+    if labels[p] == labels.get(position) { listed.has(p) }
+  }
+
+  claim listed.strictly_sorted((a, b) => a < b)
 }

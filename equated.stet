@@ -9,7 +9,7 @@ import cost
 import ./logarithm { log2 }
 import ./blocks { Blocks }
 import ./cells { Cells, has_exact_equality, is_merged }
-import ./chains { honors, honors_at, includes }
+import ./chains { honors, honors_at, includes, group_of }
 import ./mirror
 
 // Positions count from 0. A call that reads requires a position inside the array, as an index does.
@@ -85,6 +85,8 @@ pub fn EquatedArray.are_tied(self, a: Int, b: Int) -> Bool {
 // Returns a position and all those that are tied to it, in ascending order.
 pub fn EquatedArray.group(self, position: Int) -> List<Int> {
   require 0 <= position < @size()
+  claim result == group_of(@grouping(), position)
+  claim terminates
 
   @cells.group(position)
 }

@@ -14,9 +14,13 @@ pub type Forest {
   journal: List<Join>,
   shape: ProofOnly<Shape>,
   committed_shape: ProofOnly<Shape>,
+  // The shape before each join in the journal, and then the present one.
+  history: ProofOnly<List<Shape>>,
 }
-  claim describes(@shape, @links)
-  claim describes(@committed_shape, rewound(@links, @journal))
+  claim @shape.links == @links and is_valid(@shape)
+  claim @committed_shape.links.size == @links.size and is_valid(@committed_shape)
+  claim @history.first() == @committed_shape and @history.last() == @shape
+  claim @history.size == @journal.size + 1 and records(@journal, @history)
 
 // A join that hasn't been committed. The child was a root then, and had this link.
 type Join { child: Int, link: Int }
@@ -25,13 +29,14 @@ pub fn Forest.new(size: Size) -> Forest {
   claim result.roots() == range_list(0, size) and result.is_committed()
   claim result.is_balanced()
 
-  links = List.filled(size, 0)
-  proof separate_is_described(links)
+  spec shape = separate(size)
+  proof separate_is_valid(size)
   Forest {
-    links,
+    links: List.filled(size, 0),
     journal: [],
-    shape: proof_only(separate(size)),
-    committed_shape: proof_only(separate(size)),
+    shape: proof_only(shape),
+    committed_shape: proof_only(shape),
+    history: proof_only([shape]),
   }
 }
 
@@ -74,17 +79,34 @@ pub fn Forest.attach(edit self, child: Int, parent: Int) {
   claim @committed_roots() == old @committed_roots()
     and @committed_skews() == old @committed_skews()
 
-  proof attached_is_described(@shape, @links, child, parent)
   link = @links[child]
+  proof attached_is_valid(@shape, child, parent)
+  proof join_is_recorded(@journal, @history, Join { child, link }, parent)
   @journal.push(Join { child, link })
   @links[parent] += link - 1
   @links[child] = parent + 1
   @shape = proof_only(attached(@shape, child, parent))
+  @history = proof_only(@history + [@shape])
 }
 
-// Visits the two former roots of each join that was made since the last commit.
-pub fn Forest.each_new_join(self, visit: fn(Int, Int)) {
-  for join in @journal { visit(join.child, @links[join.child] - 1) }
+// Returns the number of joins that were made since the last commit.
+pub fn Forest.new_join_count(self) -> Size {
+  claim @roots_after(0) == @committed_roots() and @roots_after(result) == @roots()
+
+  @journal.size
+}
+
+// Returns the two former roots of one of those joins, with the child first.
+pub fn Forest.new_join(self, index: Int) -> (Int, Int) {
+  require 0 <= index < @journal.size
+  spec before = @roots_after(index)
+
+  claim is_root(before, result.0) and is_root(before, result.1) and result.0 != result.1
+  claim is_attached(before, @roots_after(index + 1), result.0, result.1)
+
+  proof recorded_join(@journal, @history, index)
+  child = @journal[index].child
+  (child, @links[child] - 1)
 }
 
 // Keeps the joins that were made since the last commit.
@@ -93,6 +115,7 @@ pub fn Forest.commit(edit self) {
 
   @journal.clear()
   @committed_shape = @shape
+  @history = proof_only([@shape])
 }
 
 // Takes back the joins that were made since the last commit.
@@ -102,15 +125,16 @@ pub fn Forest.roll_back(edit self) {
     and @is_committed()
 
   while @journal.pop() is some(join) {
-    // Undoing what's left of the journal always leads to the same links.
-    invariant rewound(@links, @journal) == rewound(old @links, old @journal)
+    invariant @journal.is_prefix_of(old @journal) and @links == @history[@journal.size].links
 
+    proof recorded_join(old @journal, @history, @journal.size)
     parent = @links[join.child] - 1
     @links[parent] -= join.link - 1
     @links[join.child] = join.link
   }
 
   @shape = @committed_shape
+  @history = proof_only([@shape])
 }
 
 // The claims are written in terms of these definitions, which are never compiled.
@@ -119,6 +143,11 @@ pub fn Forest.roll_back(edit self) {
 pub spec fn Forest.roots(self) -> [Int] { @shape.roots }
 
 pub spec fn Forest.committed_roots(self) -> [Int] { @committed_shape.roots }
+
+// The roots as they were after some of the joins since the last commit.
+pub spec fn Forest.roots_after(self, count: Int) -> [Int] {
+  (@history.get(count) else @shape).roots
+}
 
 // For each node, how often its tree was put under a smaller one. Each time may add a link to its
 // path.
@@ -143,76 +172,88 @@ pub spec fn is_attached(before: [Int], after: [Int], child: Int, parent: Int) ->
   }
 }
 
-// Where the links lead from each node, and in how many steps.
-spec data Shape { roots: List<Int>, depths: List<Int>, skews: List<Int> }
+// The links, where they lead from each node, and in how many steps.
+spec data Shape { links: List<Int>, roots: List<Int>, depths: List<Int>, skews: List<Int> }
 
 spec fn Shape.tree_size(self, root: Int) -> Int { @roots.count_of(root) }
 
-spec fn describes(shape: Shape, links: [Int]) -> Bool {
-  has_paths(shape, links) and is_shallow(shape, links)
-}
+spec fn is_valid(shape: Shape) -> Bool { has_paths(shape) and is_shallow(shape) }
 
-spec fn has_paths(shape: Shape, links: [Int]) -> Bool {
-  shape.roots.size == links.size
-    and shape.depths.size == links.size
-    and shape.skews.size == links.size
-    and (every node in 0..links.size { is_root(shape.roots, shape.roots[node]) })
-    and (every node in 0..links.size { (links[node] <= 0) == (shape.roots[node] == node) })
-    and (every node in 0..links.size { shape.depths[node] >= 0 })
+spec fn has_paths(shape: Shape) -> Bool {
+  Shape { links, roots, depths, skews } = shape
+  roots.size == links.size
+    and depths.size == links.size
+    and skews.size == links.size
+    and (every node in 0..links.size { is_root(roots, roots[node]) })
+    and (every node in 0..links.size { (links[node] <= 0) == (roots[node] == node) })
+    and (every node in 0..links.size { depths[node] >= 0 })
     and every node in 0..links.size {
       parent = links[node] - 1
       if parent >= 0 {
-        parent < links.size
-          and shape.roots[node] == shape.roots[parent]
-          and shape.depths[node] == shape.depths[parent] + 1
+        parent < links.size and roots[node] == roots[parent] and depths[node] == depths[parent] + 1
       } else {
-        shape.depths[node] == 0
+        depths[node] == 0
       }
     }
 }
 
 // Each root knows its tree's size, and only a skew makes a path longer than that size's logarithm.
-spec fn is_shallow(shape: Shape, links: [Int]) -> Bool {
+spec fn is_shallow(shape: Shape) -> Bool {
   opaque
 
-  require has_paths(shape, links)
+  require has_paths(shape)
 
+  Shape { links, roots, depths, skews } = shape
   every node in 0..links.size {
     (links[node] > 0 or 1 - links[node] == shape.tree_size(node))
-      and shape.depths[node] <= log2(1 - links[shape.roots[node]]) + shape.skews[node]
+      and depths[node] <= log2(1 - links[roots[node]]) + skews[node]
   }
 }
 
 spec fn separate(size: Int) -> Shape {
   zeros = range_list(0, size).map(_ => 0)
-  Shape { roots: range_list(0, size), depths: zeros, skews: zeros }
+  Shape { links: zeros, roots: range_list(0, size), depths: zeros, skews: zeros }
+}
+
+spec fn can_attach(shape: Shape, child: Int, parent: Int) -> Bool {
+  is_valid(shape)
+    and is_root(shape.roots, child)
+    and is_root(shape.roots, parent)
+    and child != parent
 }
 
 spec fn attached(shape: Shape, child: Int, parent: Int) -> Shape {
-  require shape.depths.size == shape.roots.size, shape.skews.size == shape.roots.size
+  require can_attach(shape, child, parent)
 
+  Shape { links, roots, depths, skews } = shape
+  nodes = range_list(0, roots.size)
   is_skewed = shape.tree_size(child) > shape.tree_size(parent)
   Shape {
-    roots: shape.roots.map(root => if root == child { parent } else { root }),
-    depths: range_list(0, shape.roots.size).map(node => {
-      shape.depths[node] + if shape.roots[node] == child { 1 } else { 0 }
-    }),
-    skews: range_list(0, shape.roots.size).map(node => {
-      shape.skews[node] + if is_skewed and shape.roots[node] == child { 1 } else { 0 }
-    }),
+    links: links
+      .with_item_at(parent, links[parent] + links[child] - 1)
+      .with_item_at(child, parent + 1),
+    roots: roots.map(root => if root == child { parent } else { root }),
+    depths: nodes.map(node => depths[node] + Int(roots[node] == child)),
+    skews: nodes.map(node => skews[node] + Int(is_skewed and roots[node] == child)),
   }
 }
 
-// The links as they were before the joins in a journal.
-spec fn rewound(links: [Int], journal: [Join]) -> [Int] {
-  claim result.size == links.size
+// Each join leads from one shape to the next, and its child is still linked to its parent.
+spec fn records(journal: [Join], history: [Shape]) -> Bool {
+  opaque
 
-  last = journal.last() else return links
-  rewound(undone(links, last), journal[..journal.size - 1])
+  require history.size == journal.size + 1
+
+  every i, join in journal {
+    history[journal.size].links.get(join.child) is some(link)
+      and is_step(history[i], join, link - 1, history[i + 1])
+  }
 }
 
-spec fn undone(links: [Int], join: Join) -> [Int] {
-  parent = (links.get(join.child) else 0) - 1
-  if not (0 <= parent < links.size) { return links }
-  links.with_item_at(parent, links[parent] - join.link + 1).with_item_at(join.child, join.link)
+spec fn is_step(before: Shape, join: Join, parent: Int, after: Shape) -> Bool {
+  opaque
+
+  can_attach(before, join.child, parent)
+    and join.link == before.links[join.child]
+    and after == attached(before, join.child, parent)
 }

@@ -22,34 +22,63 @@ proof fn separate_nodes_are_alone(size: Int, node: Int) {
   if size > 0 { separate_nodes_are_alone(size - 1, node) }
 }
 
-proof fn separate_is_described(links: [Int]) {
-  require every link in links { link == 0 }
-  claim describes(separate(links.size), links)
+proof fn separate_is_valid(size: Int) {
+  require size >= 0
+  claim is_valid(separate(size))
 
-  prove every node in 0..links.size { range_list(0, links.size).count_of(node) == 1 } by {
-    separate_nodes_are_alone(links.size, node)
+  prove every node in 0..size { range_list(0, size).count_of(node) == 1 } by {
+    separate_nodes_are_alone(size, node)
   }
 }
 
-proof fn attached_is_described(shape: Shape, links: [Int], child: Int, parent: Int) {
-  require describes(shape, links),
-    is_root(shape.roots, child),
-    is_root(shape.roots, parent),
-    child != parent
+proof fn attached_is_valid(shape: Shape, child: Int, parent: Int) {
+  require can_attach(shape, child, parent)
 
   spec after = attached(shape, child, parent)
-  spec linked =
-    links.with_item_at(parent, links[parent] + links[child] - 1).with_item_at(child, parent + 1)
-  claim describes(after, linked)
+  claim is_valid(after)
 
-  prove every node in 0..links.size {
-    if linked[node] <= 0 { 1 - linked[node] == after.tree_size(node) }
+  unfold is_shallow(shape)
+  prove every node in 0..after.links.size {
+    if after.links[node] <= 0 { 1 - after.links[node] == after.tree_size(node) }
   } by {
     counts_after_attaching(shape.roots, child, parent, node)
   }
 
-  log2_grows(1 - links[child], 1 - linked[parent])
-  log2_grows(1 - links[parent], 1 - linked[parent])
-  prove has_paths(after, linked)
-  prove is_shallow(after, linked)
+  log2_grows(1 - shape.links[child], 1 - after.links[parent])
+  log2_grows(1 - shape.links[parent], 1 - after.links[parent])
+  prove has_paths(after)
+  prove is_shallow(after)
+}
+
+proof fn recorded_join(journal: [Join], history: [Shape], index: Int) {
+  require history.size == journal.size + 1, records(journal, history), 0 <= index < journal.size
+
+  spec join = journal[index]
+  claim history[journal.size].links.get(join.child) is some(link)
+    and can_attach(history[index], join.child, link - 1)
+    and join.link == history[index].links[join.child]
+    and history[index + 1] == attached(history[index], join.child, link - 1)
+
+  unfold records(journal, history)
+}
+
+proof fn join_is_recorded(journal: [Join], history: [Shape], join: Join, parent: Int) {
+  require history.size == journal.size + 1, records(journal, history)
+
+  spec shape = history[journal.size]
+
+  require can_attach(shape, join.child, parent), join.link == shape.links[join.child]
+
+  spec after = attached(shape, join.child, parent)
+  claim records(journal + [join], history + [after])
+
+  unfold records(journal, history)
+  prove is_step(shape, join, parent, after)
+  prove every i, earlier in journal {
+    after.links.get(earlier.child) == shape.links.get(earlier.child)
+  } by {
+    recorded_join(journal, history, i)
+  }
+
+  unfold records(journal + [join], history + [after])
 }
