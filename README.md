@@ -52,7 +52,7 @@ On a million cells, a million random ties that average 250,000 cells each take a
 - Two positions are tied exactly when a chain of accepted ties connects them, whatever order those came in.
 - A write shows at the positions tied to it, and nowhere else. A tie never loses or changes a value, and only spreads one within its group. So no group ever has two values.
 - A tie or a write inside the array is refused only if it would give one group two different values, and a refusal leaves every position tied as it was, with the value that it had.
-- `group` lists exactly the positions that are tied to one, once each and in ascending order.
+- `group` lists exactly the positions that are tied to one, once each and in ascending order. `groups` lists every such group once, ordered by their first positions.
 - `free_choices` and `group_count` are exact.
 - Every tie and write comes to an end.
 - `value` and `are_tied` take O(log n) steps, and the counts O(1). For integers, `set` takes O(log n) steps, and `values` O(n log n).
@@ -61,4 +61,4 @@ The proofs are checked for integers, text, floats and two kinds of record, apart
 
 The proofs cover calls that return or are refused. Some indexes and sums inside the package are checked as it runs, so a bug there would panic.
 
-The list from `groups` is only tested, against a plain model (tests/model.tests). So is the skipping of blocks that makes long ties fast, and the bounds on a tie's time and on memory aren't proved.
+The skipping of blocks that makes long ties fast is only tested, and the bounds on a tie's time and on memory aren't proved.

@@ -18,6 +18,15 @@ pub spec fn group_of(labels: [Int], position: Int) -> [Int] {
   range_list(0, labels.size).filter(p => labels.get(p) == labels.get(position))
 }
 
+// The lowest position of each group that starts before `end`, in ascending order.
+pub spec fn firsts(labels: [Int], end: Int) -> [Int] {
+  range_list(0, end).filter(p => is_first(labels, p))
+}
+
+pub spec fn is_first(labels: [Int], position: Int) -> Bool {
+  0 <= position < labels.size and not labels[..position].has(labels[position])
+}
+
 pub spec fn label_at(labels: [Int], place: Int) -> Int? {
   labels.get(if place < labels.size { place } else { 2 * labels.size - 1 - place })
 }

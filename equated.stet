@@ -9,7 +9,8 @@ import cost
 import ./logarithm { log2 }
 import ./blocks { Blocks }
 import ./cells { Cells, has_exact_equality, is_merged }
-import ./chains { honors, honors_at, includes, group_of }
+import ./chains { honors, honors_at, includes, firsts, is_first, group_is_listed, group_of }
+import ./counting { count_at_most }
 import ./mirror
 
 // Positions count from 0. A call that reads requires a position inside the array, as an index does.
@@ -102,14 +103,38 @@ pub fn EquatedArray.group_count(self) -> Int {
 // Returns every group, ordered by their first positions. A position that's tied to no other is a
 // group of its own.
 pub fn EquatedArray.groups(self) -> List<List<Int>> {
+  spec labels = @grouping()
+  claim result == firsts(labels, @size()).map(first => group_of(labels, first))
+  claim terminates
+
+  // No position is left out or listed twice.
+  claim every p in 0..@size() { result.count(group => group.has(p)) == 1 }
+  claim result.size == @group_count()
+
   var groups = List<List<Int>>(), is_listed = List.filled(@size(), false)
   for position in 0..@size() {
+    invariant groups == firsts(labels, position).map(first => group_of(labels, first))
+    invariant is_listed.size == labels.size
+    invariant every p in 0..labels.size { is_listed[p] == labels[..position].has(labels[p]) }
+    invariant every p in 0..labels.size { groups.count(group => group.has(p)) == Int(is_listed[p]) }
+
     if is_listed[position] { continue }
     group = @group(position)
-    for member in group { is_listed[member] = true }
+    spec was_listed = is_listed
+    proof group_is_listed(labels, position)
+    for done, member in group {
+      invariant is_listed.size == labels.size
+      invariant every p in 0..labels.size {
+        is_listed[p] == (was_listed[p] or group[..done].has(p))
+      }
+
+      is_listed[member] = true
+    }
+
     groups.push(group)
   }
 
+  proof firsts_match_leaders(labels)
   groups
 }
 

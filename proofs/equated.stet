@@ -17,3 +17,22 @@ proof fn values_are_kept<T: Owned + Equal>(before: EquatedArray<T>, after: Equat
     identical(after.cells.values, before.cells.values)
   claim after.keeps_values_of(before)
 }
+
+proof fn firsts_match_leaders(labels: [Int]) {
+  require every label in labels { labels.get(label) == label }
+  claim firsts(labels, labels.size).size
+    == range_list(0, labels.size).count(p => labels.get(p) == p)
+
+  count_at_most(
+    labels.size,
+    p => is_first(labels, p),
+    p => labels.get(p) == p,
+    p => labels.get(p) else 0,
+  )
+  count_at_most(
+    labels.size,
+    p => labels.get(p) == p,
+    p => is_first(labels, p),
+    p => labels.find(p) else 0,
+  )
+}
