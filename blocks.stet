@@ -15,6 +15,10 @@ import ./forest { Forest, is_attached }
 // took nearly three times the memory.
 const growth = 8
 
+// No array has room for blocks that are wider than this many levels reach, which limits the
+// recursion.
+const max_levels = 19
+
 type Level { width: Int, forest: Forest }
   claim @forest.is_balanced()
 
@@ -68,13 +72,16 @@ pub fn Blocks.tie<T: Owned + Equal>(
 
 // Makes any missing level whose blocks fit in this length, and returns how many levels do fit.
 fn Blocks.make_levels<T: Owned + Equal>(edit self, cells: Cells<T>, length: Int) -> Size {
+  require length <= 2 * cells.size()
   proved require @agrees_with(cells.roots())
   claim @agrees_with(cells.roots())
+  claim result <= max_levels
   claim result <= @levels.size and (result == 0 or @levels[result - 1].width <= length)
 
   var depth = 0, width = growth
   while width <= length {
     invariant 0 <= depth <= @levels.size and width == width_after(@levels, depth)
+    invariant depth <= max_levels and width == growth << (3 * depth)
     invariant widens(@levels) and @agrees_with(cells.roots())
     decreases length - width
 
@@ -98,6 +105,7 @@ fn tie_through<T: Owned + Equal>(
   length: Int,
 ) fails Conflict {
   require 0 <= first <= 2 * cells.size() - length, 0 <= second <= 2 * cells.size() - length
+  require levels.size <= max_levels
   proved require widens(levels) and (levels.is_empty() or levels[levels.size - 1].width <= length)
   proved require all_agree(levels, cells.roots())
   spec before = (old cells).roots()
@@ -136,7 +144,6 @@ fn tie_through<T: Owned + Equal>(
     spec blocks = levels[top].forest.roots()
     proof part_is_implied(before, first, second, length, start, offset, width)
     if a != b {
-      // allow(deep-input): each call has one level fewer, and no array has room for 20 levels.
       tie_through(edit levels[..top], edit cells, first + offset, second + offset, width)
       proof still_agrees(blocks, width, start, cells.roots())
       levels[top].forest.join(a, b)

@@ -53,7 +53,11 @@ pub fn Cells.root(self, position: Int) -> Int {
   @forest.root(position)
 }
 
-pub fn Cells.value(self, position: Int) -> read T? { try @values[@root(position)] }
+pub fn Cells.value(self, position: Int) -> read T? {
+  require 0 <= position < @size()
+
+  try @values[@root(position)]
+}
 
 pub fn Cells.group(self, position: Int) -> List<Int> {
   require 0 <= position < @size()

@@ -3,6 +3,9 @@
 
 pub module
 
+must not panic
+must terminate
+
 part proofs/equated
 
 import cost
@@ -205,6 +208,8 @@ fn EquatedArray.has_stretch(self, start: Int, length: Int) -> Bool {
 }
 
 fn EquatedArray.tie_places(edit self, first: Int, second: Int, length: Int) fails Refusal {
+  require 0 <= first <= 2 * @size() - length, 0 <= second <= 2 * @size() - length
+
   @blocks.tie(edit @cells, first, second, length) catch conflict {
     fail :conflict(conflict.a, conflict.b)
   }

@@ -3,12 +3,12 @@
 // the package needs only one kind of tie.
 
 // Returns the array's position that's seen at a place.
-pub fn position_at(place: Int, size: Int) -> Int {
+pub fn position_at(place: Size, size: Size) -> Int {
   if place < size { place } else { 2 * size - 1 - place }
 }
 
 // Returns the place where a stretch of the array starts when it's read backward.
-pub fn reversed_start(start: Int, length: Int, size: Int) -> Int { 2 * size - start - length }
+pub fn reversed_start(start: Size, length: Size, size: Size) -> Int { 2 * size - start - length }
 
 expect [0, 1, 2, 3, 4, 5].map(place => position_at(place, 3)) == [0, 1, 2, 2, 1, 0]
 expect reversed_start(0, 2, 3) == 4
