@@ -19,7 +19,9 @@ const growth = 8
 // recursion.
 const max_levels = 19
 
-type Level { width: Int, forest: Forest }
+type Width = Int where it > 0
+
+type Level { width: Width, forest: Forest }
   claim @forest.is_balanced()
 
 // The levels go from narrow to wide. Each is made when a tie is first long enough to use it.
@@ -211,7 +213,7 @@ spec fn agrees(blocks: [Int], width: Int, roots: [Int]) -> Bool {
 }
 
 spec fn widens(levels: [Level]) -> Bool {
-  every i, level in levels { level.width > 0 and level.width == width_after(levels, i) }
+  every i, level in levels { level.width == width_after(levels, i) }
 }
 
 spec fn width_after(levels: [Level], depth: Int) -> Int {

@@ -24,7 +24,7 @@ pub type Cells<T: Owned + Equal> {
   claim is_nearly_balanced(@forest.committed_roots(), @forest.committed_skews(), @values)
 
 // The number of groups, and of those that have no value.
-pub data Counts { groups: Int, free: Int }
+pub data Counts { groups: Size, free: Size }
 
 // Two positions whose groups can't be joined, because they hold different values.
 pub data Conflict { a: Int, b: Int }
@@ -83,6 +83,7 @@ pub fn Cells.write(edit self, position: Int, take value: T) -> Bool {
 
   holder = @root(position)
   if @values[holder] is some(known) { return known == value }
+  proof root_is_counted(@roots(), @values, holder)
   @values[holder] = value
   @counts.free -= 1
   @committed_counts = @counts
@@ -107,6 +108,8 @@ pub fn Cells.join(edit self, first: Int, second: Int) fails Conflict {
   b = @root(second)
   if a == b { return }
 
+  proof root_is_counted(@roots(), @values, a)
+  proof root_is_counted(@roots(), @values, b)
   a_is_free = @values[a] is none
   b_is_free = @values[b] is none
   if not a_is_free and not b_is_free and @values[a] != @values[b] { fail Conflict { a, b } }

@@ -238,6 +238,8 @@ pub proof fn each_group_has_one_leader<T: Owned + Equal>(array: EquatedArray<T>,
   claim every q in 0..array.size() {
     if array.is_leader(p) and array.is_leader(q) and array.are_tied(p, q) { p == q }
   }
+
+  prove array.is_leader(array.grouping()[p])
 }
 
 pub spec data Tie { first: Int, second: Int, length: Int, is_reversed: Bool }

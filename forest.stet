@@ -46,16 +46,22 @@ pub fn Forest.root(self, node: Int) -> Int {
   claim cost.steps() <= log2(@roots().size) + @skews()[node] + 1
 
   proof log2_grows(@shape.tree_size(@roots()[node]), @links.size)
+  prove @shape.depths[node] < @links.size
+  if @links[node] <= 0 { return node }
+
+  // Counting the links lets `stet add` see that this ends. Testing the node outside the loop makes
+  // up for the time that costs.
   var at = node
-  while @links[at] > 0 {
-    invariant 0 <= at < @links.size and @roots()[at] == @roots()[node]
-    invariant cost.steps() <= @shape.depths[node] - @shape.depths[at]
-    decreases @shape.depths[at]
+  for step in 0..@links.size {
+    invariant 0 <= at < @links.size and @roots()[at] == @roots()[node] and @links[at] > 0
+    invariant @shape.depths[at] == @shape.depths[node] - step and step < @links.size
+    invariant cost.steps() <= step
 
     at = @links[at] - 1
+    if @links[at] <= 0 { return at }
   }
 
-  at
+  never
 }
 
 pub fn Forest.has_root(self, node: Int) -> Bool { 0 <= node < @links.size and @links[node] <= 0 }
@@ -206,6 +212,7 @@ spec fn is_shallow(shape: Shape) -> Bool {
   Shape { links, roots, depths, skews } = shape
   every node in 0..links.size {
     (links[node] > 0 or 1 - links[node] == shape.tree_size(node))
+      and depths[node] <= -links[roots[node]]
       and depths[node] <= log2(1 - links[roots[node]]) + skews[node]
   }
 }

@@ -36,9 +36,10 @@ pub fn Rings.members(self, start: Int) -> List<Int> {
   proof walk_starts(@layout, @next, start)
   while at != start {
     invariant has_walked(@layout, start, members, at)
-    decreases @layout.sizes[start] - members.size
+    decreases @next.size - members.size
 
     proof walk_goes_on(@layout, @next, start, members, at)
+    if members.size >= @next.size { never }  // This lets `stet add` see that the loop ends.
     members.push(at)
     at = @next[at]
   }

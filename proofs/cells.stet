@@ -41,3 +41,14 @@ proof fn join_is_counted<T: Owned + Equal>(
     )
   }
 }
+
+proof fn root_is_counted<T: Owned + Equal>(roots: [Int], values: [T?], root: Int) {
+  require is_root(roots, root)
+  claim root_count(roots) > 0
+  claim if is_free_root(roots, values, root) { free_root_count(roots, values) > 0 }
+
+  prove range_list(0, roots.size)[root] == root
+
+  count_range(range_list(0, roots.size), p => is_root(roots, p))
+  count_range(range_list(0, roots.size), p => is_free_root(roots, values, p))
+}

@@ -57,6 +57,9 @@ proof fn walk_goes_on(layout: Layout, next: [Int], start: Int, members: [Int], a
   require layout.labels.size == next.size, describes(layout, next)
   require has_walked(layout, start, members, at), at != start
   claim has_walked(layout, start, members + [at], next[at])
+  claim members.size < next.size
+
+  pigeonhole_in_range(members + [at], member => member, 0, next.size)
 }
 
 proof fn walk_ends(layout: Layout, next: [Int], start: Int, members: [Int]) {
