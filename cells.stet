@@ -112,7 +112,9 @@ pub fn Cells.join(edit self, first: Int, second: Int) fails Conflict {
   proof root_is_counted(@roots(), @values, b)
   a_is_free = @values[a] is none
   b_is_free = @values[b] is none
-  if not a_is_free and not b_is_free and @values[a] != @values[b] { fail Conflict { a, b } }
+  if not a_is_free and not b_is_free and not are_equal(@values[a], @values[b]) {
+    fail Conflict { a, b }
+  }
 
   // A position's group gets a value only once, so ignoring the sizes then lengthens its path to the
   // root by at most one link in all.
@@ -126,6 +128,8 @@ pub fn Cells.join(edit self, first: Int, second: Int) fails Conflict {
 
   @counts.groups -= 1
   if a_is_free or b_is_free { @counts.free -= 1 }
+  proof join_stays_balanced((old self).forest, @forest, @values, a, b)
+  proof join_keeps_values(before, @forest.roots(), @values, a, b)
   proof join_is_counted(before, @forest.roots(), @values, a, b)
   proof join_is_counted(before, @forest.roots(), @values, b, a)
 }
@@ -183,6 +187,9 @@ pub fn Cells.roll_back(edit self) {
   @counts = @committed_counts
 }
 
+// A user's `==` may panic. A claim can ask whether this call returns, and can't ask that of `==`.
+fn are_equal<T: Owned + Equal>(a: T?, b: T?) -> Bool { a == b }
+
 // The claims are written in terms of these definitions, which are never compiled.
 
 pub spec fn Cells.roots(self) -> [Int] { @forest.roots() }
@@ -213,25 +220,37 @@ pub spec fn Cells.disagree(self, roots: [Int], a: Int, b: Int) -> Bool {
 pub spec fn has_exact_equality<T: Owned + Equal>(values: [T?]) -> Bool {
   every a in values {
     every b in values {
-      if a == b { identical(a, b) }
+      if are_equal(a, b) returns true { identical(a, b) }
     }
   }
 }
 
-// A value that's stored anywhere in a group is at its root too, and the counts are right.
 spec fn is_sound<T: Owned + Equal>(roots: [Int], values: [T?], counts: Counts) -> Bool {
   roots.size == values.size
     and (every p in 0..roots.size { is_root(roots, roots[p]) })
-    and (every p in 0..roots.size { values[p] is none or values[roots[p]] is not none })
-    and (not has_exact_equality(values)
-      or every p in 0..roots.size { values[p] is none or identical(values[roots[p]], values[p]) })
+    and has_values_at_roots(roots, values)
     and counts.groups == root_count(roots)
     and counts.free == free_root_count(roots, values)
+}
+
+// A value that's stored anywhere in a group is at its root too.
+spec fn has_values_at_roots<T: Owned + Equal>(roots: [Int], values: [T?]) -> Bool {
+  opaque
+
+  require roots.size == values.size, every p in 0..roots.size { is_root(roots, roots[p]) }
+
+  is_exact = has_exact_equality(values)
+  every p in 0..roots.size {
+    values[p] is none
+      or (values[roots[p]] is not none and (not is_exact or identical(values[roots[p]], values[p])))
+  }
 }
 
 // A position's path has at most one link more than in a balanced tree, and none until it has a
 // value.
 spec fn is_nearly_balanced<T: Owned + Equal>(roots: [Int], skews: [Int], values: [T?]) -> Bool {
+  opaque
+
   every p in 0..roots.size {
     (skews.get(p) else 0) <= Int(values.get(roots[p]) is some(some(_)))
   }

@@ -81,7 +81,8 @@ pub fn Forest.join(edit self, a: Int, b: Int) {
 pub fn Forest.attach(edit self, child: Int, parent: Int) {
   require @has_root(child), @has_root(parent), child != parent
   claim is_attached(old @roots(), @roots(), child, parent)
-  claim @shape == attached(old @shape, child, parent)
+  claim @skews_only(old self, child)
+  claim if (old @links)[child] >= (old @links)[parent] { @skews() == old @skews() }
   claim @committed_roots() == old @committed_roots()
     and @committed_skews() == old @committed_skews()
 
@@ -160,6 +161,13 @@ pub spec fn Forest.roots_after(self, count: Int) -> [Int] {
 pub spec fn Forest.skews(self) -> [Int] { @shape.skews }
 
 pub spec fn Forest.committed_skews(self) -> [Int] { @committed_shape.skews }
+
+// The nodes that had this root have at most one more skew, and the others have none more.
+pub spec fn Forest.skews_only(self, before: Forest, root: Int) -> Bool {
+  @skews().size == before.skews().size and every node, skew in before.skews() {
+    @skews()[node] <= skew + Int(before.roots()[node] == root)
+  }
+}
 
 pub spec fn Forest.is_balanced(self) -> Bool {
   (every skew in @skews() { skew == 0 }) and every skew in @committed_skews() { skew == 0 }

@@ -52,3 +52,45 @@ proof fn root_is_counted<T: Owned + Equal>(roots: [Int], values: [T?], root: Int
   count_range(range_list(0, roots.size), p => is_root(roots, p))
   count_range(range_list(0, roots.size), p => is_free_root(roots, values, p))
 }
+
+proof fn join_keeps_values<T: Owned + Equal>(
+  before: [Int],
+  after: [Int],
+  values: [T?],
+  a: Int,
+  b: Int,
+) {
+  require before.size == values.size, every p in 0..before.size { is_root(before, before[p]) }
+  require has_values_at_roots(before, values), is_root(before, a), is_root(before, b)
+  require values[a] is none
+    or values[b] is none
+    or not has_exact_equality(values)
+    or identical(values[a], values[b])
+  require (is_attached(before, after, a, b) and (values[a] is none or values[b] is not none))
+    or (is_attached(before, after, b, a) and (values[b] is none or values[a] is not none))
+  claim every p in 0..after.size { is_root(after, after[p]) }
+  claim has_values_at_roots(after, values)
+}
+
+proof fn join_stays_balanced<T: Owned + Equal>(
+  before: Forest,
+  after: Forest,
+  values: [T?],
+  a: Int,
+  b: Int,
+) {
+  spec roots = before.roots()
+
+  require roots.size == values.size, is_root(roots, a), is_root(roots, b)
+  require is_nearly_balanced(roots, before.skews(), values)
+  require if (values[a] is none) == (values[b] is none) {
+    after.skews() == before.skews()
+      and (is_attached(roots, after.roots(), a, b) or is_attached(roots, after.roots(), b, a))
+  } else if values[a] is none {
+    is_attached(roots, after.roots(), a, b) and after.skews_only(before, a)
+  } else {
+    is_attached(roots, after.roots(), b, a) and after.skews_only(before, b)
+  }
+
+  claim is_nearly_balanced(after.roots(), after.skews(), values)
+}
