@@ -50,6 +50,7 @@ On a million cells, a million random ties that average 250,000 cells each take a
 
 ## What's proved
 - Two positions are tied exactly when a chain of accepted ties connects them, whatever order those came in.
+- Ties and writes that are accepted in one order are accepted in any other, and give the same values, groups and counts.
 - A write shows at the positions tied to it, and nowhere else. A tie never loses or changes a value, and only spreads one within its group. So no group ever has two values.
 - A tie or a write inside the array is refused only if it would give one group two different values, and a refusal leaves every position tied as it was, with the value that it had.
 - `group` lists exactly the positions that are tied to one, once each and in ascending order. `groups` lists every such group once, ordered by their first positions.

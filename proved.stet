@@ -1,7 +1,10 @@
 // This file is only here for its proofs. The package's users can't import it.
+part proofs/laws
+
 import cost
 import ./logarithm { log2 }
-import ./chains { includes }
+import ./chains { firsts, group_of, includes, is_first }
+import ./counting { count_at_most }
 import ./equated { EquatedArray, Tie }
 
 // A generic function is only proved for the types that it's given, and an importer's release proves
@@ -44,90 +47,108 @@ pub fn reading_all_is_quick(array: EquatedArray<Int>) -> List<Int?> {
 
 // The laws below are about several calls, and use only what the package's users can.
 
-pub data Declared { first: Int, second: Int, length: Int, is_reversed: Bool }
+pub type Call = tie(Int, Int, Int) | tie_reversed(Int, Int, Int) | set(Int, Int)
 
-// However many ties are declared, the groups are the smallest that honor them all. And no value
-// that a user has seen ever changes.
-pub fn declare_all(edit array: EquatedArray<Int>, ties: [Declared]) {
-  claim if succeeds { is_closure((old array).grouping(), ties, array.grouping()) }
-  claim array.size() == (old array).size() and every p in 0..array.size() {
-    (old array).value(p) is none or array.value(p) == (old array).value(p)
+pub fn make(edit array: EquatedArray<Int>, call: Call) {
+  claim extends(array, old array)
+  claim if succeeds {
+    call.holds_in(array) and is_closure((old array).grouping(), [call], array.grouping())
   }
 
-  for done, tie in ties {
-    invariant is_closure((old array).grouping(), ties[..done], array.grouping())
-    invariant array.size() == (old array).size() and every p in 0..array.size() {
-      (old array).known(p) is none or array.known(p) == (old array).known(p)
-    }
+  claim every other: EquatedArray<Int> {
+    if extends(other, old array) and call.holds_in(other) { succeeds and extends(other, array) }
+  }
 
-    spec before = array.grouping()
-    if tie.is_reversed {
-      array.tie_reversed(tie.first, tie.second, tie.length)
-    } else {
-      array.tie(tie.first, tie.second, tie.length)
-    }
-
-    proof closure_grows((old array).grouping(), ties, done, before, array.grouping())
+  match call {
+    :tie(first, second, length) => array.tie(first, second, length)
+    :tie_reversed(first, second, length) => array.tie_reversed(first, second, length)
+    :set(position, value) => array.set(position, value)
   }
 }
 
-// The same ties, accepted in another order, tie the same positions.
-pub fn order_is_ignored(
-  array: EquatedArray<Int>,
-  ties: [Declared],
-  others: [Declared],
-  a: Int,
-  b: Int,
-) -> Bool {
-  require 0 <= a < array.size(), 0 <= b < array.size()
-  claim if succeeds and is_permutation(ties, others) { result }
+pub fn make_all(edit array: EquatedArray<Int>, calls: [Call]) {
+  // No tie or value that a user has seen is ever lost or changed.
+  claim extends(array, old array)
+
+  // However many ties are declared, the groups are the smallest that honor them all.
+  claim if succeeds { is_closure((old array).grouping(), calls, array.grouping()) }
+  claim if succeeds { all_hold(calls, array) }
+
+  // If any array could satisfy all the calls, none is refused, and nothing appears that it lacks.
+  claim every other: EquatedArray<Int> {
+    if extends(other, old array) and all_hold(calls, other) { succeeds and extends(other, array) }
+  }
+
+  for done, call in calls {
+    invariant extends(array, old array) and all_hold(calls[..done], array)
+    invariant is_closure((old array).grouping(), calls[..done], array.grouping())
+    invariant every other: EquatedArray<Int> {
+      if extends(other, old array) and all_hold(calls, other) { extends(other, array) }
+    }
+
+    spec before = array
+    make(edit array, call)
+    proof closure_grows((old array).grouping(), calls, done, before.grouping(), array.grouping())
+    proof still_hold(calls[..done], before, array)
+  }
+}
+
+// Ties and writes that are accepted in one order are accepted in any other, and then every way of
+// reading the array gives the same answer.
+pub fn order_is_ignored(array: EquatedArray<Int>, calls: [Call], reordered: [Call]) -> Bool {
+  claim if is_permutation(calls, reordered) { result }
 
   var one = copy array, other = copy array
-  declare_all(edit one, ties)
-  declare_all(edit other, others)
-  proof if is_permutation(ties, others) {
-    closure_is_least(array, ties, others, one, other)
-    closure_is_least(array, others, ties, other, one)
+  make_all(edit one, calls) catch _ { return true }
+  proof if is_permutation(calls, reordered) { hold_in_any_order(calls, reordered, one) }
+  make_all(edit other, reordered) catch _ { return false }
+  proof if is_permutation(calls, reordered) {
+    hold_in_any_order(reordered, calls, other)
+    same_groups(one.grouping(), other.grouping())
+    no_more_free(one, other)
+    no_more_free(other, one)
   }
 
-  one.are_tied(a, b) == other.are_tied(a, b)
+  one.values() == other.values()
+    and one.groups() == other.groups()
+    and one.group_count() == other.group_count()
+    and one.free_choices() == other.free_choices()
 }
 
-spec fn Declared.tie(self) -> Tie {
-  Tie { first: @first, second: @second, length: @length, is_reversed: @is_reversed }
+// The claims are written in terms of these definitions, which are never compiled.
+
+// The outer array has all of the inner one's ties and values.
+spec fn extends(outer: EquatedArray<Int>, inner: EquatedArray<Int>) -> Bool {
+  includes(outer.grouping(), inner.grouping())
+    and every p in 0..inner.size() { inner.known(p) is none or outer.known(p) == inner.known(p) }
 }
 
-spec fn all_hold(ties: [Declared], labels: [Int]) -> Bool {
-  every tie in ties { tie.tie().holds_in(labels) }
-}
-
-spec fn is_closure(start: [Int], ties: [Declared], end: [Int]) -> Bool {
-  includes(end, start) and all_hold(ties, end) and every labels: List<Int> {
-    if includes(labels, start) and all_hold(ties, labels) { includes(labels, end) }
+spec fn Call.as_tie(self) -> Tie? {
+  match self {
+    :tie(first, second, length) => Tie { first, second, length, is_reversed: false }
+    :tie_reversed(first, second, length) => Tie { first, second, length, is_reversed: true }
+    :set(_, _) => none
   }
 }
 
-proof fn closure_grows(start: [Int], ties: [Declared], done: Int, before: [Int], after: [Int]) {
-  require 0 <= done < ties.size, is_closure(start, ties[..done], before)
-  require includes(after, before), ties[done].tie().holds_in(after)
-  require every labels: List<Int> {
-    if includes(labels, before) and ties[done].tie().holds_in(labels) { includes(labels, after) }
-  }
-
-  claim is_closure(start, ties[..done + 1], after)
+// The array has the tie or the value that this call asks for.
+spec fn Call.holds_in(self, array: EquatedArray<Int>) -> Bool {
+  if self is :set(position, value) { return array.known(position) == value }
+  @as_tie() is some(tie) and tie.fits(array.size()) and tie.holds_in(array.grouping())
 }
 
-proof fn closure_is_least(
-  start: EquatedArray<Int>,
-  ties: [Declared],
-  others: [Declared],
-  one: EquatedArray<Int>,
-  other: EquatedArray<Int>,
-) {
-  require is_permutation(ties, others)
-  require is_closure(start.grouping(), ties, one.grouping()),
-    is_closure(start.grouping(), others, other.grouping())
-  claim includes(other.grouping(), one.grouping())
+spec fn all_hold(calls: [Call], array: EquatedArray<Int>) -> Bool {
+  every call in calls { call.holds_in(array) }
+}
 
-  prove all_hold(ties, other.grouping())
+spec fn ties_hold(calls: [Call], labels: [Int]) -> Bool {
+  every call in calls {
+    if call.as_tie() is some(tie) { tie.holds_in(labels) }
+  }
+}
+
+spec fn is_closure(start: [Int], calls: [Call], end: [Int]) -> Bool {
+  includes(end, start) and ties_hold(calls, end) and every labels: List<Int> {
+    if includes(labels, start) and ties_hold(calls, labels) { includes(labels, end) }
+  }
 }

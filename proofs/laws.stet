@@ -1,0 +1,44 @@
+// The lemmas behind the laws in proved.stet.
+part of proved
+
+proof fn closure_grows(start: [Int], calls: [Call], done: Int, before: [Int], after: [Int]) {
+  require 0 <= done < calls.size,
+    is_closure(start, calls[..done], before),
+    is_closure(before, [calls[done]], after)
+  claim is_closure(start, calls[..done + 1], after)
+}
+
+proof fn still_hold(calls: [Call], before: EquatedArray<Int>, after: EquatedArray<Int>) {
+  require all_hold(calls, before), extends(after, before)
+  claim all_hold(calls, after)
+}
+
+proof fn hold_in_any_order(calls: [Call], reordered: [Call], array: EquatedArray<Int>) {
+  require is_permutation(calls, reordered), all_hold(calls, array)
+  claim all_hold(reordered, array)
+}
+
+proof fn same_groups(one: [Int], other: [Int]) {
+  require includes(one, other), includes(other, one)
+  claim firsts(one, one.size).map(first => group_of(one, first))
+    == firsts(other, other.size).map(first => group_of(other, first))
+
+  prove every p in 0..one.size { is_first(one, p) == is_first(other, p) }
+  prove firsts(one, one.size) == firsts(other, other.size)
+  prove every p in 0..one.size { group_of(one, p) == group_of(other, p) }
+}
+
+// The two arrays may have different leaders, so each of one's is paired with its group's in the
+// other.
+proof fn no_more_free(one: EquatedArray<Int>, other: EquatedArray<Int>) {
+  require extends(one, other), extends(other, one)
+  claim range_list(0, one.size()).count(p => one.is_leader(p) and one.known(p) is none)
+    <= range_list(0, other.size()).count(p => other.is_leader(p) and other.known(p) is none)
+
+  count_at_most(
+    one.size(),
+    p => one.is_leader(p) and one.known(p) is none,
+    p => other.is_leader(p) and other.known(p) is none,
+    p => other.grouping().get(p) else p,
+  )
+}
