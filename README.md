@@ -57,9 +57,10 @@ On a million cells, a million random ties that average 250,000 cells each take a
 - `free_choices` and `group_count` are exact.
 - Every tie and write comes to an end.
 - `value` and `are_tied` take O(log n) steps, and the counts O(1). For integers, `set` takes O(log n) steps, and `values` O(n log n).
+- However long they are, `m` accepted ties make O(m + n log n) lookups in all, of O(log n) steps each.
 
 The proofs are checked for integers, text, floats and two kinds of record, apart from the law about order, which is checked for integers. Where values can be equal without being identical, as 0.0 and -0.0 are, a tie is proved to leave each group one of its values, but not that they were all equal.
 
 The proofs cover calls that return or are refused. Some indexes and sums inside the package are checked as it runs, so a bug there would panic.
 
-The skipping of blocks that makes long ties fast is only tested, and the bounds on a tie's time and on memory aren't proved.
+The rest of a tie's time is only tested, and the bound on memory isn't proved.

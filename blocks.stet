@@ -9,7 +9,8 @@ part proofs/blocks
 
 import ./cells { Cells, Conflict, is_merged }
 import ./chains { connects, honors, honors_at, includes, is_implied }
-import ./forest { Forest, is_attached }
+import ./forest { Forest, is_attached, join_count }
+import ./logarithm { log2, log2_of_power }
 
 // Blocks are 8, 64, 512... cells wide. Using every power of two was slower on a million cells, and
 // took nearly three times the memory.
@@ -61,15 +62,27 @@ pub fn Blocks.tie<T: Owned + Equal>(
       and is_implied(before, first, second, length, cells.roots())
   }
 
+  claim if succeeds {
+    Forest.root.calls.size <= 2 * growth * (1 + @joins() - old @joins())
+  } else {
+    @joins() == old @joins()
+  }
+
   depth = @make_levels(cells, length)
   spec made = @levels
   tie_through(edit @levels[..depth], edit cells, first, second, length) catch conflict {
     roll_back(edit @levels[..depth], edit cells)
+    proof same_joins(made, @levels)
     fail conflict
   }
 
   proof still_agree(made, before, cells.roots())
+  spec joined = @levels
+  proof joins_are_split(made, depth)
+  proof joins_are_split(joined, depth)
+  proof same_joins(made[depth..], joined[depth..])
   commit(edit @levels[..depth], edit cells)
+  proof same_joins(joined, @levels)
 }
 
 // Makes any missing level whose blocks fit in this length, and returns how many levels do fit.
@@ -77,17 +90,19 @@ fn Blocks.make_levels<T: Owned + Equal>(edit self, cells: Cells<T>, length: Int)
   require length <= 2 * cells.size()
   proved require @agrees_with(cells.roots())
   claim @agrees_with(cells.roots())
-  claim result <= max_levels
+  claim @joins() == old @joins()
+  claim result <= max_levels and length < width_after(@levels, result)
   claim result <= @levels.size and (result == 0 or @levels[result - 1].width <= length)
 
   var depth = 0, width = growth
   while width <= length {
     invariant 0 <= depth <= @levels.size and width == width_after(@levels, depth)
     invariant depth <= max_levels and width == growth << (3 * depth)
-    invariant widens(@levels) and @agrees_with(cells.roots())
+    invariant widens(@levels) and @agrees_with(cells.roots()) and @joins() == old @joins()
     decreases length - width
 
     if depth == @levels.size {
+      proof log2_of_power(3 * depth + 2, cells.size())
       @levels.push(Level { width, forest: Forest.new(2 * cells.size()) })
     }
 
@@ -109,6 +124,7 @@ fn tie_through<T: Owned + Equal>(
   require 0 <= first <= 2 * cells.size() - length, 0 <= second <= 2 * cells.size() - length
   require levels.size <= max_levels
   proved require widens(levels) and (levels.is_empty() or levels[levels.size - 1].width <= length)
+  proved require length <= width_after(levels, levels.size)
   proved require all_agree(levels, cells.roots())
   spec before = (old cells).roots()
   decreases levels.size
@@ -125,11 +141,17 @@ fn tie_through<T: Owned + Equal>(
       and all_agree(levels, cells.roots())
   }
 
+  // Each pass makes two lookups, and only goes down a level if it then joins two blocks.
+  claim if succeeds {
+    Forest.root.calls.size <= 2 * growth * (1 + total_joins(levels) - total_joins(old levels))
+  }
+
   if levels.is_empty() { return cells.join_stretches(first, second, length) }
 
   top = levels.size - 1
   width = levels[top].width
   var done = 0
+  spec var passes = 0
   while done < length {
     invariant have_same_commits(levels, old levels) and all_agree(levels, cells.roots())
 
@@ -137,6 +159,9 @@ fn tie_through<T: Owned + Equal>(
     invariant 0 <= done <= length and honors(cells.roots(), first, second, done)
     invariant is_merged(cells.roots(), before)
       and is_implied(before, first, second, length, cells.roots())
+    invariant 0 <= passes <= growth and done == min(passes * width, length)
+    invariant Forest.root.calls.size
+      <= 2 * passes + 2 * growth * (total_joins(levels) - total_joins(old levels))
     decreases length - done
 
     offset = min(done, length - width)  // The last block overlaps the one before it.
@@ -164,6 +189,7 @@ fn tie_through<T: Owned + Equal>(
     proof still_honors(start, cells.roots(), first, second, done)
     proof honors_further(cells.roots(), first, second, done, offset, width)
     done = offset + width
+    spec passes += 1
   }
 }
 
@@ -199,7 +225,23 @@ fn roll_back<T: Owned + Equal>(edit levels: [Level], edit cells: Cells<T>) {
 
 // Every level is committed, and says only what's true of the cells that have these roots.
 pub spec fn Blocks.agrees_with(self, roots: [Int]) -> Bool {
-  all_agree(@levels, roots) and every level in @levels { level.forest.is_committed() }
+  3 * @levels.size <= log2(roots.size) + 1
+    and all_agree(@levels, roots)
+    and every level in @levels { level.forest.is_committed() }
+}
+
+// The number of times that two trees of blocks have been joined, on all the levels.
+pub spec fn Blocks.joins(self) -> Int { total_joins(@levels) }
+
+pub proof fn joins_are_few(blocks: Blocks, roots: [Int]) {
+  require blocks.agrees_with(roots)
+  claim 0 <= 3 * blocks.joins() <= 2 * roots.size * (log2(roots.size) + 1)
+
+  prove 0 <= blocks.joins() <= blocks.levels.size * (2 * roots.size)
+}
+
+spec fn total_joins(levels: [Level]) -> Int {
+  levels.sum(level => join_count(level.forest.roots()))
 }
 
 spec fn all_agree(levels: [Level], roots: [Int]) -> Bool {

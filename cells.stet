@@ -97,6 +97,7 @@ pub fn Cells.join(edit self, first: Int, second: Int) fails Conflict {
   spec before = old @roots()
 
   claim identical(@values, old @values) and @committed_roots() == old @committed_roots()
+  claim Forest.root.calls.size == 2
   claim if fails Conflict { a, b } {
     @roots() == before and a == before[first] and b == before[second] and @disagree(before, a, b)
   } else {
@@ -142,6 +143,7 @@ pub fn Cells.join_stretches(edit self, first: Int, second: Int, length: Int) fai
 
   claim identical(@values, old @values) and @committed_roots() == old @committed_roots()
   claim is_merged(@roots(), before)
+  claim Forest.root.calls.size <= 2 * max(length, 0)
   claim if fails Conflict { a, b } {
     connects(before, first, second, length, a, b) and @disagree(before, a, b)
   } else {
@@ -150,6 +152,7 @@ pub fn Cells.join_stretches(edit self, first: Int, second: Int, length: Int) fai
 
   for offset in 0..length {
     invariant is_merged(@roots(), before) and honors(@roots(), first, second, offset)
+    invariant Forest.root.calls.size <= 2 * offset
     invariant is_implied(before, first, second, length, @roots())
 
     p = position_at(first + offset, @size())

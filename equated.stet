@@ -9,8 +9,9 @@ must terminate
 part proofs/equated
 
 import cost
+import ./forest { Forest }
 import ./logarithm { log2 }
-import ./blocks { Blocks }
+import ./blocks { Blocks, joins_are_few }
 import ./cells { Cells, has_exact_equality, is_merged }
 import ./chains { honors, honors_at, includes, firsts, is_first, group_is_listed, group_of }
 import ./counting { count_at_most }
@@ -158,6 +159,7 @@ pub fn EquatedArray.set(edit self, position: Int, take value: T) fails Refusal {
   }
 
   claim if fails { identical(self, old self) }
+  claim Forest.root.calls.size <= 1 and @block_joins() == old @block_joins()
 
   if not (0 <= position < @size()) { fail :out_of_range }
   if not @cells.write(position, value) { fail :already_known(position) }
@@ -175,6 +177,12 @@ pub fn EquatedArray.tie(edit self, first: Int, second: Int, length: Int) fails R
     @adds(tie, old self) and @keeps_values_of(old self)
   } else {
     @reads_like(old self)
+  }
+
+  claim if succeeds {
+    Forest.root.calls.size <= 16 * (1 + @block_joins() - old @block_joins())
+  } else {
+    @block_joins() == old @block_joins()
   }
 
   if not (@has_stretch(first, length) and @has_stretch(second, length)) { fail :out_of_range }
@@ -195,6 +203,12 @@ pub fn EquatedArray.tie_reversed(edit self, first: Int, second: Int, length: Int
     @adds(tie, old self) and @keeps_values_of(old self)
   } else {
     @reads_like(old self)
+  }
+
+  claim if succeeds {
+    Forest.root.calls.size <= 16 * (1 + @block_joins() - old @block_joins())
+  } else {
+    @block_joins() == old @block_joins()
   }
 
   if not (@has_stretch(first, length) and @has_stretch(second, length)) { fail :out_of_range }
@@ -240,6 +254,16 @@ pub proof fn each_group_has_one_leader<T: Owned + Equal>(array: EquatedArray<T>,
   }
 
   prove array.is_leader(array.grouping()[p])
+}
+
+// A tie's work is counted in lookups, which are calls of `Forest.root`. Beyond its first 16, an
+// accepted tie only makes more by joining blocks, and an array has few such joins to make.
+pub spec fn EquatedArray.block_joins(self) -> Int { @blocks.joins() }
+
+pub proof fn block_joins_are_few<T: Owned + Equal>(array: EquatedArray<T>) {
+  claim 0 <= 3 * array.block_joins() <= 2 * array.size() * (log2(array.size()) + 1)
+
+  joins_are_few(array.blocks, array.grouping())
 }
 
 pub spec data Tie { first: Int, second: Int, length: Int, is_reversed: Bool }

@@ -27,7 +27,7 @@ type Join { child: Int, link: Int }
 
 pub fn Forest.new(size: Size) -> Forest {
   claim result.roots() == range_list(0, size) and result.is_committed()
-  claim result.is_balanced()
+  claim result.is_balanced() and join_count(result.roots()) == 0
 
   spec shape = separate(size)
   proof separate_is_valid(size)
@@ -70,11 +70,13 @@ pub fn Forest.has_root(self, node: Int) -> Bool { 0 <= node < @links.size and @l
 pub fn Forest.join(edit self, a: Int, b: Int) {
   require @has_root(a), @has_root(b), a != b
   claim is_attached(old @roots(), @roots(), a, b) or is_attached(old @roots(), @roots(), b, a)
-  claim @skews() == old @skews()
+  claim @skews() == old @skews() and join_count(@roots()) == join_count(old @roots()) + 1
   claim @committed_roots() == old @committed_roots()
     and @committed_skews() == old @committed_skews()
 
   if @links[a] > @links[b] { @attach(a, b) } else { @attach(b, a) }
+  proof join_is_counted(old @roots(), @roots(), a, b)
+  proof join_is_counted(old @roots(), @roots(), b, a)
 }
 
 // Puts one root under another, whatever their sizes.
@@ -177,6 +179,15 @@ pub spec fn Forest.is_committed(self) -> Bool { @committed_shape == @shape and @
 
 pub spec fn is_root(roots: [Int], node: Int) -> Bool {
   0 <= node < roots.size and roots[node] == node
+}
+
+// The number of joins that it took to make a forest with these roots.
+pub spec fn join_count(roots: [Int]) -> Int {
+  opaque
+
+  claim 0 <= result <= roots.size
+
+  range_list(0, roots.size).count(node => not is_root(roots, node))
 }
 
 // The nodes that had one root now have another, and no others have moved.

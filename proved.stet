@@ -5,7 +5,8 @@ import cost
 import ./logarithm { log2 }
 import ./chains { firsts, group_of, includes, is_first }
 import ./counting { count_at_most }
-import ./equated { EquatedArray, Tie }
+import ./equated { EquatedArray, Tie, block_joins_are_few }
+import ./forest { Forest }
 
 // A generic function is only proved for the types that it's given, and an importer's release proves
 // some of the claims again for its own. So give it the kinds of value whose `==` differs.
@@ -57,6 +58,10 @@ pub fn make(edit array: EquatedArray<Int>, call: Call) {
 
   claim every other: EquatedArray<Int> {
     if extends(other, old array) and call.holds_in(other) { succeeds and extends(other, array) }
+  }
+
+  claim if succeeds {
+    Forest.root.calls.size <= 16 * (1 + array.block_joins() - (old array).block_joins())
   }
 
   match call {
@@ -113,6 +118,25 @@ pub fn order_is_ignored(array: EquatedArray<Int>, calls: [Call], reordered: [Cal
     and one.groups() == other.groups()
     and one.group_count() == other.group_count()
     and one.free_choices() == other.free_choices()
+}
+
+// However long the ties are, m accepted calls on n cells make O(m + n log n) lookups in all.
+pub fn ties_are_quick(edit array: EquatedArray<Int>, calls: [Call]) {
+  spec n = (old array).size()
+  claim if succeeds {
+    Forest.root.calls.size <= 16 * calls.size + 11 * n * (log2(n) + 1)
+  }
+
+  proof block_joins_are_few(array)
+  for done, call in calls {
+    invariant array.size() == n
+    invariant Forest.root.calls.size
+      <= 16 * (done + array.block_joins() - (old array).block_joins())
+
+    make(edit array, call)
+  }
+
+  proof block_joins_are_few(array)
 }
 
 // The claims are written in terms of these definitions, which are never compiled.

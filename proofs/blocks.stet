@@ -71,3 +71,13 @@ proof fn part_is_implied(
     }
   }
 }
+
+proof fn same_joins(a: [Level], b: [Level]) {
+  require a.size == b.size, every i in 0..a.size { a[i].forest.roots() == b[i].forest.roots() }
+  claim total_joins(a) == total_joins(b)
+}
+
+proof fn joins_are_split(levels: [Level], depth: Int) {
+  require 0 <= depth <= levels.size
+  claim total_joins(levels) == total_joins(levels[..depth]) + total_joins(levels[depth..])
+}

@@ -82,3 +82,17 @@ proof fn join_is_recorded(journal: [Join], history: [Shape], join: Join, parent:
 
   unfold records(journal + [join], history + [after])
 }
+
+proof fn join_is_counted(before: [Int], after: [Int], child: Int, parent: Int) {
+  require is_root(before, child), is_root(before, parent), child != parent
+  claim if is_attached(before, after, child, parent) { join_count(after) == join_count(before) + 1 }
+
+  if is_attached(before, after, child, parent) {
+    count_differs_at(
+      range_list(0, before.size),
+      child,
+      node => not is_root(before, node),
+      node => not is_root(after, node),
+    )
+  }
+}
