@@ -57,7 +57,7 @@ On a million cells, a million random ties that average 250,000 cells each take a
 - `free_choices` and `group_count` are exact.
 - Every tie and write comes to an end.
 - `value` and `are_tied` take O(log n) steps, and the counts O(1). For integers, `set` takes O(log n) steps, and `values` O(n log n).
-- However long they are, `m` accepted ties make O(m + n log n) lookups in all, of O(log n) steps each.
+- However long they are, `m` accepted ties make O(m + n log n) lookups in all, of O(log n) steps each. A refused tie makes at most six for each cell of its length.
 
 The proofs are checked for integers, text, floats and two kinds of record, apart from the law about order, which is checked for integers. Where values can be equal without being identical, as 0.0 and -0.0 are, a tie is proved to leave each group one of its values, but not that they were all equal.
 

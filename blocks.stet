@@ -65,7 +65,7 @@ pub fn Blocks.tie<T: Owned + Equal>(
   claim if succeeds {
     Forest.root.calls.size <= 2 * growth * (1 + @joins() - old @joins())
   } else {
-    @joins() == old @joins()
+    Forest.root.calls.size <= 6 * max(length, 0) and @joins() == old @joins()
   }
 
   depth = @make_levels(cells, length)
@@ -146,12 +146,20 @@ fn tie_through<T: Owned + Equal>(
     Forest.root.calls.size <= 2 * growth * (1 + total_joins(levels) - total_joins(old levels))
   }
 
+  // Even with nothing to skip, the lookups are in proportion to the length. Naming the outcome
+  // means that the limit on a whole block only has to be proved as the call ends.
+  claim if fails { Forest.root.calls.size <= 6 * max(length, 0) }
+  claim if length == width_after(levels, levels.size) and (succeeds or fails) {
+    Forest.root.calls.size <= 3 * length - 3
+  }
+
   if levels.is_empty() { return cells.join_stretches(first, second, length) }
 
   top = levels.size - 1
   width = levels[top].width
   var done = 0
   spec var passes = 0
+  spec var covered = 0
   while done < length {
     invariant have_same_commits(levels, old levels) and all_agree(levels, cells.roots())
 
@@ -159,9 +167,10 @@ fn tie_through<T: Owned + Equal>(
     invariant 0 <= done <= length and honors(cells.roots(), first, second, done)
     invariant is_merged(cells.roots(), before)
       and is_implied(before, first, second, length, cells.roots())
-    invariant 0 <= passes <= growth and done == min(passes * width, length)
+    invariant 0 <= passes <= growth and covered == passes * width and done == min(covered, length)
     invariant Forest.root.calls.size
       <= 2 * passes + 2 * growth * (total_joins(levels) - total_joins(old levels))
+    invariant Forest.root.calls.size <= 3 * covered - passes <= growth * (3 * width - 1)
     decreases length - done
 
     offset = min(done, length - width)  // The last block overlaps the one before it.
@@ -169,6 +178,7 @@ fn tie_through<T: Owned + Equal>(
     b = levels[top].forest.root(second + offset)
     spec start = cells.roots()
     spec blocks = levels[top].forest.roots()
+    proof pass_fits(passes, width, covered)
     proof part_is_implied(before, first, second, length, start, offset, width)
     if a != b {
       tie_through(edit levels[..top], edit cells, first + offset, second + offset, width)
@@ -190,6 +200,7 @@ fn tie_through<T: Owned + Equal>(
     proof honors_further(cells.roots(), first, second, done, offset, width)
     done = offset + width
     spec passes += 1
+    spec covered += width
   }
 }
 

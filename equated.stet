@@ -182,7 +182,7 @@ pub fn EquatedArray.tie(edit self, first: Int, second: Int, length: Int) fails R
   claim if succeeds {
     Forest.root.calls.size <= 16 * (1 + @block_joins() - old @block_joins())
   } else {
-    @block_joins() == old @block_joins()
+    Forest.root.calls.size <= 6 * max(length, 0) and @block_joins() == old @block_joins()
   }
 
   if not (@has_stretch(first, length) and @has_stretch(second, length)) { fail :out_of_range }
@@ -208,7 +208,7 @@ pub fn EquatedArray.tie_reversed(edit self, first: Int, second: Int, length: Int
   claim if succeeds {
     Forest.root.calls.size <= 16 * (1 + @block_joins() - old @block_joins())
   } else {
-    @block_joins() == old @block_joins()
+    Forest.root.calls.size <= 6 * max(length, 0) and @block_joins() == old @block_joins()
   }
 
   if not (@has_stretch(first, length) and @has_stretch(second, length)) { fail :out_of_range }

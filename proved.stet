@@ -62,6 +62,8 @@ pub fn make(edit array: EquatedArray<Int>, call: Call) {
 
   claim if succeeds {
     Forest.root.calls.size <= 16 * (1 + array.block_joins() - (old array).block_joins())
+  } else {
+    Forest.root.calls.size <= 6 * array.size() and array.block_joins() == (old array).block_joins()
   }
 
   match call {
@@ -120,23 +122,24 @@ pub fn order_is_ignored(array: EquatedArray<Int>, calls: [Call], reordered: [Cal
     and one.free_choices() == other.free_choices()
 }
 
-// However long the ties are, m accepted calls on n cells make O(m + n log n) lookups in all.
-pub fn ties_are_quick(edit array: EquatedArray<Int>, calls: [Call]) {
+// However long the ties are, m calls on n cells make O(m + n log n) lookups in all, and O(n) more
+// for each that's refused. Returns how many were.
+pub fn ties_are_quick(edit array: EquatedArray<Int>, calls: [Call]) -> Int {
   spec n = (old array).size()
-  claim if succeeds {
-    Forest.root.calls.size <= 16 * calls.size + 11 * n * (log2(n) + 1)
-  }
+  claim Forest.root.calls.size <= 16 * calls.size + 11 * n * (log2(n) + 1) + 6 * n * result
 
   proof block_joins_are_few(array)
+  var refusals = 0
   for done, call in calls {
-    invariant array.size() == n
+    invariant array.size() == n and 0 <= refusals <= done
     invariant Forest.root.calls.size
-      <= 16 * (done + array.block_joins() - (old array).block_joins())
+      <= 16 * (done + array.block_joins() - (old array).block_joins()) + 6 * n * refusals
 
-    make(edit array, call)
+    make(edit array, call) catch _ { refusals += 1 }
   }
 
   proof block_joins_are_few(array)
+  refusals
 }
 
 // The claims are written in terms of these definitions, which are never compiled.

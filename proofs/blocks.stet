@@ -81,3 +81,9 @@ proof fn joins_are_split(levels: [Level], depth: Int) {
   require 0 <= depth <= levels.size
   claim total_joins(levels) == total_joins(levels[..depth]) + total_joins(levels[depth..])
 }
+
+proof fn pass_fits(passes: Int, width: Int, covered: Int) {
+  require 0 <= passes, 0 < width, covered == passes * width, covered < growth * width
+  claim passes < growth and covered + width == (passes + 1) * width
+  claim 3 * (covered + width) - (passes + 1) <= growth * (3 * width - 1)
+}
