@@ -147,6 +147,7 @@ pub fn EquatedArray.set(edit self, position: Int, take value: T) fails Refusal {
   claim (fails :out_of_range) == not (0 <= position < @size())
   claim (fails :already_known(_))
     == ((old self).known(position) is some(known) and known != old value)
+  claim if fails :already_known(named) { named == position }
   claim never fails :conflict(_, _)
   claim terminates
   claim @grouping() == old @grouping()
