@@ -10,7 +10,7 @@ part proofs/blocks
 import ./cells { Cells, Conflict, is_merged }
 import ./chains { connects, honors, honors_at, includes, is_implied }
 import ./forest { Forest, is_attached, join_count }
-import ./logarithm { log2, log2_of_power }
+import ./logarithm { log2 }
 
 // Blocks are 8, 64, 512... cells wide. Using every power of two was slower on a million cells, and
 // took nearly three times the memory.
@@ -80,7 +80,6 @@ pub fn Blocks.tie<T: Owned + Equal>(
   spec joined = @levels
   proof joins_are_split(made, depth)
   proof joins_are_split(joined, depth)
-  proof same_joins(made[depth..], joined[depth..])
   commit(edit @levels[..depth], edit cells)
   proof same_joins(joined, @levels)
 }
@@ -98,11 +97,9 @@ fn Blocks.make_levels<T: Owned + Equal>(edit self, cells: Cells<T>, length: Int)
   while width <= length {
     invariant 0 <= depth <= @levels.size and width == width_after(@levels, depth)
     invariant depth <= max_levels and width == growth << (3 * depth)
-    invariant widens(@levels) and @agrees_with(cells.roots()) and @joins() == old @joins()
     decreases length - width
 
     if depth == @levels.size {
-      proof log2_of_power(3 * depth + 2, cells.size())
       @levels.push(Level { width, forest: Forest.new(2 * cells.size()) })
     }
 
@@ -163,10 +160,14 @@ fn tie_through<T: Owned + Equal>(
   while done < length {
     invariant have_same_commits(levels, old levels) and all_agree(levels, cells.roots())
 
-    // The first `done` cells are tied, and so far nothing is tied that the tie doesn't imply.
+    // The first `done` cells are tied.
     invariant 0 <= done <= length and honors(cells.roots(), first, second, done)
+
+    // So far nothing is tied that the tie doesn't imply.
     invariant is_merged(cells.roots(), before)
       and is_implied(before, first, second, length, cells.roots())
+
+    // There are at most `growth` passes, and each keeps within both limits on lookups.
     invariant 0 <= passes <= growth and covered == passes * width and done == min(covered, length)
     invariant Forest.root.calls.size
       <= 2 * passes + 2 * growth * (total_joins(levels) - total_joins(old levels))

@@ -21,7 +21,6 @@ pub proof fn count_at_most(
 
   filter_is_ascending(size, f)
   filter_is_ascending(size, g)
-  prove range_list(0, size).filter(f).all_distinct(partner)
   pigeonhole(range_list(0, size).filter(f), partner, range_list(0, size).filter(g))
 }
 

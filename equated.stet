@@ -253,8 +253,6 @@ pub proof fn each_group_has_one_leader<T: Owned + Equal>(array: EquatedArray<T>,
   claim every q in 0..array.size() {
     if array.is_leader(p) and array.is_leader(q) and array.are_tied(p, q) { p == q }
   }
-
-  prove array.is_leader(array.grouping()[p])
 }
 
 // A tie's work is counted in lookups, which are calls of `Forest.root`. Beyond its first 16, an

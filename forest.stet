@@ -30,7 +30,6 @@ pub fn Forest.new(size: Size) -> Forest {
   claim result.is_balanced() and join_count(result.roots()) == 0
 
   spec shape = separate(size)
-  proof separate_is_valid(size)
   Forest {
     links: List.filled(size, 0),
     journal: [],
@@ -55,7 +54,6 @@ pub fn Forest.root(self, node: Int) -> Int {
   for step in 0..@links.size {
     invariant 0 <= at < @links.size and @roots()[at] == @roots()[node] and @links[at] > 0
     invariant @shape.depths[at] == @shape.depths[node] - step and step < @links.size
-    invariant cost.steps() <= step
 
     at = @links[at] - 1
     if @links[at] <= 0 { return at }
@@ -75,8 +73,12 @@ pub fn Forest.join(edit self, a: Int, b: Int) {
     and @committed_skews() == old @committed_skews()
 
   if @links[a] > @links[b] { @attach(a, b) } else { @attach(b, a) }
-  proof join_is_counted(old @roots(), @roots(), a, b)
-  proof join_is_counted(old @roots(), @roots(), b, a)
+
+  // Either root may have gone under the other.
+  proof {
+    join_is_counted(old @roots(), @roots(), a, b)
+    join_is_counted(old @roots(), @roots(), b, a)
+  }
 }
 
 // Puts one root under another, whatever their sizes.

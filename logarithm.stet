@@ -17,8 +17,3 @@ pub proof fn log2_grows(low: Int, high: Int) {
 
   if low >= 2 { log2_grows(low / 2, high / 2) }
 }
-
-pub proof fn log2_of_power(exponent: Int, n: Int) {
-  require 0 <= exponent, 1 << exponent <= n
-  claim exponent <= log2(n)
-}

@@ -46,10 +46,11 @@ pub fn reading_all_is_quick(array: EquatedArray<Int>) -> List<Int?> {
   array.values()
 }
 
-// The laws below are about several calls, and use only what the package's users can.
+// The laws below are about several calls, and make only those that the package's users can.
 
 pub type Call = tie(Int, Int, Int) | tie_reversed(Int, Int, Int) | set(Int, Int)
 
+// Makes one call. The claims of `make_all` say the same of a list of them.
 pub fn make(edit array: EquatedArray<Int>, call: Call) {
   claim extends(array, old array)
   claim if succeeds {
@@ -88,7 +89,6 @@ pub fn make_all(edit array: EquatedArray<Int>, calls: [Call]) {
 
   for done, call in calls {
     invariant extends(array, old array) and all_hold(calls[..done], array)
-    invariant is_closure((old array).grouping(), calls[..done], array.grouping())
     invariant every other: EquatedArray<Int> {
       if extends(other, old array) and all_hold(calls, other) { extends(other, array) }
     }
@@ -96,7 +96,6 @@ pub fn make_all(edit array: EquatedArray<Int>, calls: [Call]) {
     spec before = array
     make(edit array, call)
     proof closure_grows((old array).grouping(), calls, done, before.grouping(), array.grouping())
-    proof still_hold(calls[..done], before, array)
   }
 }
 
@@ -107,8 +106,12 @@ pub fn order_is_ignored(array: EquatedArray<Int>, calls: [Call], reordered: [Cal
 
   var one = copy array, other = copy array
   make_all(edit one, calls) catch _ { return true }
+
+  // The first array satisfies all the calls, so none is refused the second time.
   proof if is_permutation(calls, reordered) { hold_in_any_order(calls, reordered, one) }
   make_all(edit other, reordered) catch _ { return false }
+
+  // Each array now extends the other.
   proof if is_permutation(calls, reordered) {
     hold_in_any_order(reordered, calls, other)
     same_groups(one.grouping(), other.grouping())
@@ -128,10 +131,8 @@ pub fn ties_are_quick(edit array: EquatedArray<Int>, calls: [Call]) -> Int {
   spec n = (old array).size()
   claim Forest.root.calls.size <= 16 * calls.size + 11 * n * (log2(n) + 1) + 6 * n * result
 
-  proof block_joins_are_few(array)
   var refusals = 0
   for done, call in calls {
-    invariant array.size() == n and 0 <= refusals <= done
     invariant Forest.root.calls.size
       <= 16 * (done + array.block_joins() - (old array).block_joins()) + 6 * n * refusals
 

@@ -48,9 +48,6 @@ proof fn root_is_counted<T: Owned + Equal>(roots: [Int], values: [T?], root: Int
   claim if is_free_root(roots, values, root) { free_root_count(roots, values) > 0 }
 
   prove range_list(0, roots.size)[root] == root
-
-  count_range(range_list(0, roots.size), p => is_root(roots, p))
-  count_range(range_list(0, roots.size), p => is_free_root(roots, values, p))
 }
 
 proof fn join_keeps_values<T: Owned + Equal>(

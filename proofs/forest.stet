@@ -15,29 +15,12 @@ proof fn counts_after_attaching(roots: [Int], child: Int, parent: Int, root: Int
   }
 }
 
-proof fn separate_nodes_are_alone(size: Int, node: Int) {
-  decreases size
-  claim range_list(0, size).count_of(node) == Int(0 <= node < size)
-
-  if size > 0 { separate_nodes_are_alone(size - 1, node) }
-}
-
-proof fn separate_is_valid(size: Int) {
-  require size >= 0
-  claim is_valid(separate(size))
-
-  prove every node in 0..size { range_list(0, size).count_of(node) == 1 } by {
-    separate_nodes_are_alone(size, node)
-  }
-}
-
 proof fn attached_is_valid(shape: Shape, child: Int, parent: Int) {
   require can_attach(shape, child, parent)
 
   spec after = attached(shape, child, parent)
   claim is_valid(after)
 
-  unfold is_shallow(shape)
   prove every node in 0..after.links.size {
     if after.links[node] <= 0 { 1 - after.links[node] == after.tree_size(node) }
   } by {
@@ -45,8 +28,6 @@ proof fn attached_is_valid(shape: Shape, child: Int, parent: Int) {
   }
 
   log2_grows(1 - shape.links[child], 1 - after.links[parent])
-  log2_grows(1 - shape.links[parent], 1 - after.links[parent])
-  prove has_paths(after)
   prove is_shallow(after)
 }
 
@@ -58,8 +39,6 @@ proof fn recorded_join(journal: [Join], history: [Shape], index: Int) {
     and can_attach(history[index], join.child, link - 1)
     and join.link == history[index].links[join.child]
     and history[index + 1] == attached(history[index], join.child, link - 1)
-
-  unfold records(journal, history)
 }
 
 proof fn join_is_recorded(journal: [Join], history: [Shape], join: Join, parent: Int) {
@@ -72,15 +51,11 @@ proof fn join_is_recorded(journal: [Join], history: [Shape], join: Join, parent:
   spec after = attached(shape, join.child, parent)
   claim records(journal + [join], history + [after])
 
-  unfold records(journal, history)
-  prove is_step(shape, join, parent, after)
   prove every i, earlier in journal {
     after.links.get(earlier.child) == shape.links.get(earlier.child)
   } by {
     recorded_join(journal, history, i)
   }
-
-  unfold records(journal + [join], history + [after])
 }
 
 proof fn join_is_counted(before: [Int], after: [Int], child: Int, parent: Int) {

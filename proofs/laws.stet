@@ -8,11 +8,6 @@ proof fn closure_grows(start: [Int], calls: [Call], done: Int, before: [Int], af
   claim is_closure(start, calls[..done + 1], after)
 }
 
-proof fn still_hold(calls: [Call], before: EquatedArray<Int>, after: EquatedArray<Int>) {
-  require all_hold(calls, before), extends(after, before)
-  claim all_hold(calls, after)
-}
-
 proof fn hold_in_any_order(calls: [Call], reordered: [Call], array: EquatedArray<Int>) {
   require is_permutation(calls, reordered), all_hold(calls, array)
   claim all_hold(reordered, array)
@@ -25,7 +20,6 @@ proof fn same_groups(one: [Int], other: [Int]) {
 
   prove every p in 0..one.size { is_first(one, p) == is_first(other, p) }
   prove firsts(one, one.size) == firsts(other, other.size)
-  prove every p in 0..one.size { group_of(one, p) == group_of(other, p) }
 }
 
 // The two arrays may have different leaders, so each of one's is paired with its group's in the

@@ -9,15 +9,6 @@ proof fn merged_is_described(layout: Layout, next: [Int], a: Int, b: Int) {
   spec swapped = next.with_item_at(a, next[b]).with_item_at(b, next[a])
   claim describes(after, swapped)
 
-  unfold describes(layout, next)
-  prove every p in 0..next.size { 0 <= after.seats[p] < after.sizes[p] }
-  prove after.follows(a, next[b])
-  prove after.follows(b, next[a])
-  prove every p in 0..next.size {
-    if p != a and p != b { after.follows(p, next[p]) }
-  }
-
-  prove every p in 0..next.size { after.follows(p, swapped[p]) }
   prove every p in 0..next.size {
     every q in 0..next.size {
       if after.labels[p] == after.labels[q] {
@@ -25,8 +16,6 @@ proof fn merged_is_described(layout: Layout, next: [Int], a: Int, b: Int) {
       }
     }
   }
-
-  unfold describes(after, swapped)
 }
 
 // The members are the first ones round the ring from its start, and `at` comes next.
