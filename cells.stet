@@ -2,9 +2,9 @@
 part proofs/cells
 
 import cost
-import ./logarithm { log2 }
-import ./chains { connects, honors, honors_at, includes, is_implied, group_of }
+import ./chains { connects, group_of, honors, honors_at, includes, is_implied }
 import ./forest { Forest, is_attached, is_root }
+import ./logarithm { log2 }
 import ./mirror { position_at }
 import ./rings { Rings }
 

@@ -9,12 +9,12 @@ must terminate
 part proofs/equated
 
 import cost
-import ./forest { Forest }
-import ./logarithm { log2 }
 import ./blocks { Blocks, joins_are_few }
 import ./cells { Cells, has_exact_equality, is_merged }
-import ./chains { honors, honors_at, includes, firsts, is_first, group_is_listed, group_of }
+import ./chains { firsts, group_is_listed, group_of, honors, honors_at, includes, is_first }
 import ./counting { count_at_most }
+import ./forest { Forest }
+import ./logarithm { log2 }
 import ./mirror
 
 // Positions count from 0. A call that reads requires a position inside the array, as an index does.

@@ -2,11 +2,11 @@
 part proofs/laws
 
 import cost
-import ./logarithm { log2 }
 import ./chains { firsts, group_of, includes, is_first }
 import ./counting { count_at_most }
 import ./equated { EquatedArray, Tie, block_joins_are_few }
 import ./forest { Forest }
+import ./logarithm { log2 }
 
 // A generic function is only proved for the types that it's given, and an importer's release proves
 // some of the claims again for its own. So give it the kinds of value whose `==` differs.
@@ -30,6 +30,7 @@ fn use_each_call<T: Owned + Equal + Copy>(value: T) {
   array.tie(0, 1, 1)
   array.tie_reversed(0, 0, 2)
   _ = (array.values(), array.are_tied(0, 1), array.group_count(), array.free_choices())
+  _ = (array.group(0), array.groups())
 }
 
 // What it costs to compare or copy a value depends on its type, so these limits are for integers.
