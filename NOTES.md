@@ -11,6 +11,10 @@
 4. A refused tie or write changes nothing.
 5. The count of free choices is exact.
 6. Declaring long ties over and over doesn't cost me a visit to every cell each time.
+7. Reading or writing one position stays quick, whatever ties came before.
+8. Ties and writes that are accepted in one order are accepted in any other, with the same values, groups and counts.
+9. Every position is listed in exactly one group, with just the positions that are tied to it.
+10. No call hangs, and none panics unless I read outside the array.
 
 ## Other rules
 - Holding equal values doesn't tie two positions. Tying them is allowed, and so is writing the value that a group already has.

@@ -49,18 +49,33 @@ Long ties go through blocks of 8, 64, 512... cells, and skip any two blocks that
 On a million cells, a million random ties that average 250,000 cells each take about 3 seconds and 140 MB (test/large.stet).
 
 ## What's proved
-- Two positions are tied exactly when a chain of accepted ties connects them, whatever order those came in.
+The answers:
+- Two positions are tied exactly when a chain of accepted ties connects them.
 - Ties and writes that are accepted in one order are accepted in any other, and give the same values, groups and counts.
 - A write shows at the positions tied to it, and nowhere else. A tie never loses or changes a value, and only spreads one within its group. So no group ever has two values.
 - A tie or a write inside the array is refused only if it would give one group two different values, and a refusal leaves every position tied as it was, with the value that it had.
 - `group` lists exactly the positions that are tied to one, once each and in ascending order. `groups` lists every such group once, ordered by their first positions.
 - `free_choices` and `group_count` are exact.
-- Every tie and write comes to an end.
-- `value` and `are_tied` take O(log n) steps, and the counts O(1). For integers, `set` takes O(log n) steps, and `values` O(n log n).
-- However long they are, `m` accepted ties make O(m + n log n) lookups in all, of O(log n) steps each. A refused tie makes at most six for each cell of its length.
+- Every call comes to an end, and none panics unless you read outside the array.
 
-The proofs are checked for integers, text, floats and two kinds of record, apart from the law about order, which is checked for integers. Where values can be equal without being identical, as 0.0 and -0.0 are, a tie is proved to leave each group one of its values, but not that they were all equal.
+The speed:
+- Looking up the group of a position or a block takes O(log n) steps. So do `value`, `are_tied` and `set`, while `values` takes O(n log n) and the counts O(1).
+- However long they are, `m` accepted ties make O(m + n log n) lookups in all. A refused tie makes at most six for each cell of its length.
 
-The proofs cover calls that return or are refused. Some indexes and sums inside the package are checked as it runs, so a bug there would panic.
+### Where the proofs stop
+- They're checked for integers, text, floats and two kinds of record. The law about order, the steps of `set` and `values`, and the total of many ties' lookups are only checked for integers.
+- Where values can be equal without being identical, as 0.0 and -0.0 are, a tie is proved to leave each group one of its values, but not that they were all equal.
+- They don't cover running out of memory, or a panic or an endless loop in your own type's `==`.
+- A step is roughly one pass of a loop, by Stet's own count, and isn't a time.
 
-The rest of a tie's time is only tested, and the bound on memory isn't proved.
+`stet add` repeats the proofs that rule out panics, and your release repeats some for your type of value. Each can take half a minute the first time.
+
+### Checked at run time
+That the position you give to `value`, `are_tied` or `group` is inside the array.
+
+### Only tested
+- The rest of a tie's time, such as making a level of blocks and keeping or undoing its joins, and the time of `group` and `groups`. test/speed.stet makes the worst calls on a million cells, under a limit on processor time.
+- The wording of a refusal.
+- That `stet add` warns of no guard or loop, and that a program with its own `==` can be released (test/importer.sh).
+
+The answers are also compared with a plain model (tests/model.tests). The bound on memory is neither proved nor tested, and the figures under Speed were measured by hand.
