@@ -59,14 +59,14 @@ The answers:
 - Every call comes to an end, and none panics unless you read outside the array.
 
 The speed:
-- Looking up the group of a position or a block takes O(log n) steps. So do `value`, `are_tied` and `set`, while `values` takes O(n log n) and the counts O(1).
+- Looking up the group of a position or a block follows O(log n) links in a tree. `value` and `set` follow at most log2(n) + 1, and `are_tied` twice that. `values` makes one lookup for each position.
 - However long they are, `m` accepted ties make O(m + n log n) lookups in all. A refused tie makes at most six for each cell of its length.
 
 ### Where the proofs stop
-- They're checked for integers, text, floats and two kinds of record. The law about order, the steps of `set` and `values`, and the total of many ties' lookups are only checked for integers.
+- They're checked for integers, text, floats and two kinds of record. The law about order and the total of many ties' lookups are only checked for integers.
 - Where values can be equal without being identical, as 0.0 and -0.0 are, a tie is proved to leave each group one of its values, but not that they were all equal.
 - They don't cover running out of memory, or a panic or an endless loop in your own type's `==`.
-- A step is roughly one pass of a loop, by Stet's own count, and isn't a time.
+- The proofs about speed count lookups and links, and no other work.
 
 `stet add` repeats the proofs that rule out panics, and your release repeats some for your type of value. Each can take half a minute the first time.
 
@@ -74,7 +74,7 @@ The speed:
 That the position you give to `value`, `are_tied` or `group` is inside the array.
 
 ### Only tested
-- The rest of a tie's time, such as making a level of blocks and keeping or undoing its joins, and the time of `group` and `groups`. test/speed.stet makes the worst calls on a million cells, under a limit on processor time.
+- The time of all other work, such as making a level of blocks, keeping or undoing a tie's joins, listing groups and reading the counts. test/speed.stet makes the worst calls on a million cells, under a limit on processor time.
 - The wording of a refusal.
 - That `stet add` warns of no guard or loop, and that a program with its own `==` can be released (test/importer.sh).
 

@@ -1,7 +1,6 @@
 // The array's positions, one by one: which group each is in, and what each group holds.
 part proofs/cells
 
-import cost
 import ./chains { connects, group_of, honors, honors_at, includes, is_implied }
 import ./forest { Forest, is_attached, is_root }
 import ./logarithm { log2 }
@@ -48,7 +47,7 @@ pub fn Cells.size(self) -> Size { @values.size }
 pub fn Cells.root(self, position: Int) -> Int {
   require 0 <= position < @size()
   claim result == @roots()[position]
-  claim cost.steps() <= log2(@size()) + 2
+  claim Forest.parent.calls.size <= log2(@size()) + 1
 
   @forest.root(position)
 }

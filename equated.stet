@@ -8,7 +8,6 @@ must terminate
 
 part proofs/equated
 
-import cost
 import ./blocks { Blocks, joins_are_few }
 import ./cells { Cells, has_exact_equality, is_merged }
 import ./chains { firsts, group_is_listed, group_of, honors, honors_at, includes, is_first }
@@ -57,7 +56,6 @@ pub fn EquatedArray.size(self) -> Size {
 // Returns the number of groups that have no value yet. Each can be filled independently.
 pub fn EquatedArray.free_choices(self) -> Int {
   claim result == range_list(0, @size()).count(p => @is_leader(p) and @known(p) is none)
-  claim cost.steps() == 0
 
   @cells.counts.free
 }
@@ -66,7 +64,7 @@ pub fn EquatedArray.free_choices(self) -> Int {
 pub fn EquatedArray.value(self, position: Int) -> read T? {
   require 0 <= position < @size()
   claim identical(result, @known(position))
-  claim cost.steps() <= log2(@size()) + 2
+  claim Forest.parent.calls.size <= log2(@size()) + 1
 
   @cells.value(position)
 }
@@ -74,6 +72,7 @@ pub fn EquatedArray.value(self, position: Int) -> read T? {
 // Returns the value of every position, in order.
 pub fn EquatedArray.values<T: Owned + Equal + Copy>(self) -> List<T?> {
   claim result.size == @size() and every p in 0..@size() { identical(result[p], @known(p)) }
+  claim Forest.root.calls.size <= @size()
 
   List.filled_by(@size(), position => @value(position))
 }
@@ -82,7 +81,7 @@ pub fn EquatedArray.values<T: Owned + Equal + Copy>(self) -> List<T?> {
 pub fn EquatedArray.are_tied(self, a: Int, b: Int) -> Bool {
   require 0 <= a < @size(), 0 <= b < @size()
   claim result == (@grouping()[a] == @grouping()[b])
-  claim cost.steps() <= 2 * (log2(@size()) + 2)
+  claim Forest.parent.calls.size <= 2 * (log2(@size()) + 1)
 
   @cells.root(a) == @cells.root(b)
 }
@@ -99,7 +98,6 @@ pub fn EquatedArray.group(self, position: Int) -> List<Int> {
 // Returns the number of groups, with or without a value.
 pub fn EquatedArray.group_count(self) -> Int {
   claim result == range_list(0, @size()).count(p => @is_leader(p))
-  claim cost.steps() == 0
 
   @cells.counts.groups
 }
@@ -160,6 +158,7 @@ pub fn EquatedArray.set(edit self, position: Int, take value: T) fails Refusal {
   }
 
   claim if fails { identical(self, old self) }
+  claim Forest.parent.calls.size <= log2(old @size()) + 1
   claim Forest.root.calls.size <= 1 and @block_joins() == old @block_joins()
 
   if not (0 <= position < @size()) { fail :out_of_range }

@@ -4,7 +4,6 @@
 // Putting the smaller tree under the larger is what keeps the paths short.
 part proofs/forest
 
-import cost
 import ./logarithm { log2, log2_grows }
 
 // A root's link is minus the number of nodes below it, and any other link is the parent plus one.
@@ -42,7 +41,8 @@ pub fn Forest.new(size: Size) -> Forest {
 pub fn Forest.root(self, node: Int) -> Int {
   require 0 <= node < @links.size
   claim result == @roots()[node]
-  claim cost.steps() <= log2(@roots().size) + @skews()[node] + 1
+  claim terminates
+  claim Forest.parent.calls.size <= log2(@roots().size) + @skews()[node]
 
   proof log2_grows(@shape.tree_size(@roots()[node]), @links.size)
   prove @shape.depths[node] < @links.size
@@ -54,12 +54,20 @@ pub fn Forest.root(self, node: Int) -> Int {
   for step in 0..@links.size {
     invariant 0 <= at < @links.size and @roots()[at] == @roots()[node] and @links[at] > 0
     invariant @shape.depths[at] == @shape.depths[node] - step and step < @links.size
+    invariant Forest.parent.calls.size == step
 
-    at = @links[at] - 1
+    at = @parent(at)
     if @links[at] <= 0 { return at }
   }
 
   never
+}
+
+// Follows one link. The claims about speed count the calls of this.
+fn Forest.parent(self, node: Int) -> Int {
+  require 0 <= node < @links.size, @links[node] > 0
+
+  @links[node] - 1
 }
 
 pub fn Forest.has_root(self, node: Int) -> Bool { 0 <= node < @links.size and @links[node] <= 0 }

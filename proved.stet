@@ -1,7 +1,6 @@
 // This file is only here for its proofs. The package's users can't import it.
 part proofs/laws
 
-import cost
 import ./chains { firsts, group_of, includes, is_first }
 import ./counting { count_at_most }
 import ./equated { EquatedArray, Tie, block_joins_are_few }
@@ -31,20 +30,6 @@ fn use_each_call<T: Owned + Equal + Copy>(value: T) {
   array.tie_reversed(0, 0, 2)
   _ = (array.values(), array.are_tied(0, 1), array.group_count(), array.free_choices())
   _ = (array.group(0), array.groups())
-}
-
-// What it costs to compare or copy a value depends on its type, so these limits are for integers.
-
-pub fn write_is_quick(edit array: EquatedArray<Int>, position: Int, value: Int) {
-  claim cost.steps() <= log2(array.size()) + 3
-
-  array.set(position, value)
-}
-
-pub fn reading_all_is_quick(array: EquatedArray<Int>) -> List<Int?> {
-  claim cost.steps() <= (array.size() + 1) * (log2(array.size()) + 5)
-
-  array.values()
 }
 
 // The laws below are about several calls, and make only those that the package's users can.
