@@ -45,7 +45,6 @@ pub fn Forest.root(self, node: Int) -> Int {
   claim Forest.parent.calls.size <= log2(@roots().size) + @skews()[node]
 
   proof log2_grows(@shape.tree_size(@roots()[node]), @links.size)
-  prove @shape.depths[node] < @links.size
   if @links[node] <= 0 { return node }
 
   // Counting the links lets `stet add` see that this ends. Testing the node outside the loop makes

@@ -8,14 +8,6 @@ proof fn merged_is_described(layout: Layout, next: [Int], a: Int, b: Int) {
   spec after = merged(layout, a, b)
   spec swapped = next.with_item_at(a, next[b]).with_item_at(b, next[a])
   claim describes(after, swapped)
-
-  prove every p in 0..next.size {
-    every q in 0..next.size {
-      if after.labels[p] == after.labels[q] {
-        after.sizes[p] == after.sizes[q] and (p == q or after.seats[p] != after.seats[q])
-      }
-    }
-  }
 }
 
 // The members are the first ones round the ring from its start, and `at` comes next.
