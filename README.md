@@ -64,7 +64,7 @@ The speed:
 
 ### Where the proofs stop
 - They're checked for integers, text, floats and two kinds of record. The law about order and the total of many ties' lookups are only checked for integers.
-- Where values can be equal without being identical, as 0.0 and -0.0 are, a tie is proved to leave each group one of its values, but not that they were all equal.
+- A tie may replace a value with an equal one, such as 0.0 with -0.0. If your own `==` only means "close enough", a tie is proved to leave each group one of its values, but not that they were all equal.
 - They don't cover running out of memory, or a panic or an endless loop in your own type's `==`.
 - The proofs about speed count lookups and links, and no other work.
 

@@ -87,6 +87,9 @@ pub fn Cells.write(edit self, position: Int, take value: T) -> Bool {
   @counts.free -= 1
   @committed_counts = @counts
   proof write_is_counted(@roots(), old @values, @values, holder)
+
+  // Without this, an importer's release needs a long search.
+  proof write_keeps_values(@roots(), old @values, @values, holder)
   true
 }
 
@@ -190,7 +193,11 @@ pub fn Cells.roll_back(edit self) {
 }
 
 // A user's `==` may panic. A claim can ask whether this call returns, and can't ask that of `==`.
-fn are_equal<T: Owned + Equal>(a: T?, b: T?) -> Bool { a == b }
+fn are_equal<T: Owned + Equal>(a: T?, b: T?) -> Bool {
+  claim result == (a == b)
+
+  a == b
+}
 
 // The claims are written in terms of these definitions, which are never compiled.
 
@@ -216,13 +223,21 @@ pub spec fn Cells.disagree(self, roots: [Int], a: Int, b: Int) -> Bool {
     and x != y
 }
 
-// Whether those of the values that are equal are also identical. That's always so for integers and
-// text, but not for 0.0 and -0.0, or for a type with its own `==`. An importer has to prove the
-// claims below Cells for its own type, so they mustn't assume anything about `==`.
-pub spec fn has_exact_equality<T: Owned + Equal>(values: [T?]) -> Bool {
+// The values are identical or equal. It takes both words, since a NaN isn't equal to itself, and
+// 0.0 and -0.0 aren't identical.
+pub spec fn are_alike<T: Owned + Equal>(a: T?, b: T?) -> Bool {
+  identical(a, b) or (are_equal(a, b) returns _ and are_equal(a, b))
+}
+
+// Whether two of these values are always alike when a third is like them both. That's so for the
+// built-in `==`, but not for one that means "close enough". An importer has to prove the claims
+// below Cells for its own type, so they mustn't assume anything about `==`.
+pub spec fn has_consistent_equality<T: Owned + Equal>(values: [T?]) -> Bool {
   every a in values {
     every b in values {
-      if are_equal(a, b) returns true { identical(a, b) }
+      every c in values {
+        if a is not none and are_alike(a, b) and are_alike(a, c) { are_alike(b, c) }
+      }
     }
   }
 }
@@ -241,10 +256,11 @@ spec fn has_values_at_roots<T: Owned + Equal>(roots: [Int], values: [T?]) -> Boo
 
   require roots.size == values.size, every p in 0..roots.size { is_root(roots, roots[p]) }
 
-  is_exact = has_exact_equality(values)
+  is_consistent = has_consistent_equality(values)
   every p in 0..roots.size {
     values[p] is none
-      or (values[roots[p]] is not none and (not is_exact or identical(values[roots[p]], values[p])))
+      or (values[roots[p]] is not none
+        and (not is_consistent or are_alike(values[p], values[roots[p]])))
   }
 }
 

@@ -9,7 +9,7 @@ must terminate
 part proofs/equated
 
 import ./blocks { Blocks, joins_are_few }
-import ./cells { Cells, has_exact_equality, is_merged }
+import ./cells { Cells, are_alike, has_consistent_equality, is_merged }
 import ./chains { firsts, group_is_listed, group_of, honors, honors_at, includes, is_first }
 import ./counting { count_at_most }
 import ./forest { Forest }
@@ -298,8 +298,8 @@ pub spec fn EquatedArray.adds(self, tie: Tie, before: EquatedArray<T>) -> Bool {
 // values can be equal without being identical, as 0.0 and -0.0 are, a group may keep either.
 pub spec fn EquatedArray.keeps_values_of(self, before: EquatedArray<T>) -> Bool {
   (every p in 0..@size() { before.known(p) is none or @known(p) is not none })
-    and (not has_exact_equality(before.cells.values) or every p in 0..@size() {
-      before.known(p) is none or identical(@known(p), before.known(p))
+    and (not has_consistent_equality(before.cells.values) or every p in 0..@size() {
+      before.known(p) is none or are_alike(before.known(p), @known(p))
     })
     and every p in 0..@size() {
       identical(@known(p), before.known(@grouping().get(p) else p))

@@ -85,6 +85,28 @@ pub fn make_all(edit array: EquatedArray<Int>, calls: [Call]) {
   }
 }
 
+// Floats can be equal without being identical, and a NaN is equal to nothing. Even so, a tie leaves
+// each known position with the value that it had, or an equal one.
+pub fn tie_floats(
+  edit array: EquatedArray<F64>,
+  first: Int,
+  second: Int,
+  length: Int,
+  is_reversed: Bool,
+) {
+  claim every p in 0..array.size() {
+    if (old array).known(p) is some(was) {
+      array.known(p) is some(now) and (identical(now, was) or now == was)
+    }
+  }
+
+  if is_reversed {
+    array.tie_reversed(first, second, length)
+  } else {
+    array.tie(first, second, length)
+  }
+}
+
 // Ties and writes that are accepted in one order are accepted in any other, and then every way of
 // reading the array gives the same answer.
 pub fn order_is_ignored(array: EquatedArray<Int>, calls: [Call], reordered: [Call]) -> Bool {

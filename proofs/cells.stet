@@ -15,6 +15,14 @@ proof fn write_is_counted<T: Owned + Equal>(roots: [Int], before: [T?], after: [
   )
 }
 
+proof fn write_keeps_values<T: Owned + Equal>(roots: [Int], before: [T?], after: [T?], root: Int) {
+  require roots.size == before.size, every p in 0..roots.size { is_root(roots, roots[p]) }
+  require has_values_at_roots(roots, before), is_free_root(roots, before, root)
+  require before.size == after.size
+  require every p in 0..before.size { p == root or identical(before[p], after[p]) }
+  claim has_values_at_roots(roots, after)
+}
+
 proof fn join_is_counted<T: Owned + Equal>(
   before: [Int],
   after: [Int],
@@ -59,10 +67,7 @@ proof fn join_keeps_values<T: Owned + Equal>(
 ) {
   require before.size == values.size, every p in 0..before.size { is_root(before, before[p]) }
   require has_values_at_roots(before, values), is_root(before, a), is_root(before, b)
-  require values[a] is none
-    or values[b] is none
-    or not has_exact_equality(values)
-    or identical(values[a], values[b])
+  require values[a] is none or values[b] is none or are_alike(values[a], values[b])
   require (is_attached(before, after, a, b) and (values[a] is none or values[b] is not none))
     or (is_attached(before, after, b, a) and (values[b] is none or values[a] is not none))
   claim every p in 0..after.size { is_root(after, after[p]) }
