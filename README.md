@@ -75,6 +75,7 @@ That the position you give to `value`, `are_tied` or `group` is inside the array
 
 ### Only tested
 - The time of all other work, such as making a level of blocks, keeping or undoing a tie's joins, listing groups and reading the counts. test/speed.stet makes the worst calls on a million cells, under a limit on processor time.
+- That the order of calls doesn't matter for floats, with NaNs and both zeros among them.
 - The wording of a refusal.
 - That `stet add` warns of no guard or loop, and that a program with its own `==` can be released (test/importer.sh).
 

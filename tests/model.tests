@@ -172,3 +172,64 @@ test "long overlapping ties agree with the model" {
   size = each(8, 9, 63, 64, 65, 200, 513, 1100)
   compare(size, random_calls(edit rng, size, 25))
 }
+
+// The law about order is only proved for integers, so floats are compared with those.
+type Spot = Int where 0 <= it <= 5
+type FloatCall = tie(Spot, Spot, Spot) | tie_reversed(Spot, Spot, Spot) | set(Spot, Float)
+
+table Float  | number: F64 {
+  zero       | 0.0
+  minus_zero | -0.0
+  one        | 1.0
+  nan        | 0.0 / 0.0
+}
+
+fn is_accepted(edit array: EquatedArray<F64>, call: FloatCall) -> Bool {
+  {
+    match call {
+      :tie(a, b, length) => array.tie(a, b, length)
+      :tie_reversed(a, b, length) => array.tie_reversed(a, b, length)
+      :set(position, value) => array.set(position, value.number)
+    }
+  } catch _ {
+    return false
+  }
+
+  true
+}
+
+// Both zeros stand for 0. A NaN equals nothing, so each stands for a negative number of its own.
+fn FloatCall.on_integers(self, index: Int) -> Call {
+  match self {
+    :tie(a, b, length) => :tie(a, b, length)
+    :tie_reversed(a, b, length) => :tie_reversed(a, b, length)
+    :set(position, :nan) => :set(position, -1 - index)
+    :set(position, value) => :set(position, Int(value is :one))
+  }
+}
+
+fn expect_alike(floats: EquatedArray<F64>, integers: EquatedArray<Int>) {
+  expect floats.groups() == integers.groups() and floats.free_choices() == integers.free_choices()
+  for position, value in integers.values() {
+    match value {
+      none => expect floats.value(position) is none
+      some(n) if n < 0 => expect floats.value(position) is some(x) and x.is_nan()
+      some(n) => expect floats.value(position) == F64(n)
+    }
+  }
+}
+
+test "floats act as integers do, in either order" (calls: List<FloatCall>) {
+  var floats = EquatedArray<F64>.new(6), integers = EquatedArray<Int>.new(6)
+  var accepted = List<FloatCall>()
+  for index, call in calls {
+    outcome = apply(edit integers, call.on_integers(index))
+    expect is_accepted(edit floats, call) == (outcome == :accepted)
+    expect_alike(floats, integers)
+    if outcome == :accepted { accepted.push(call) }
+  }
+
+  var backward = EquatedArray<F64>.new(6)
+  for call in reverse accepted { expect is_accepted(edit backward, call) }
+  expect_alike(backward, integers)
+}
