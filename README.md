@@ -22,7 +22,7 @@ fn main() {
 demo/main.stet is a longer example, which restores a damaged woven border.
 
 ## Calls
-Positions count from 0, and values can be of any type that has `==`.
+Positions count from 0, and values can be of any type that has `==`. If you write your own, two values that equal a third have to equal each other. With an `==` that means "close enough", the order of calls matters, and one group can take in values that differ.
 
 | Call | What it does |
 |-|-|
@@ -41,10 +41,10 @@ A tie or a write that's refused changes nothing, and fails with a `Refusal`:
 - `:already_known(position)`: the write would replace a different value.
 - `:out_of_range`: the stretch or position isn't inside the array, or the length is negative.
 
-Reading a position outside the array panics, as an index does.
+Reading a position outside the array panics, as an index does. So does giving `new` a negative size.
 
 ## Speed
-Long ties go through blocks of 8, 64, 512... cells, and skip any two blocks that are known to be tied. On `n` cells, `m` accepted ties take O((m + n log n) log n) time in all, however long they are. A refused tie keeps none of its work, so each one can take time in proportion to its length. A write or a read of one position is O(log n), and the counts are O(1). Memory is O(n log n) at most.
+Long ties go through blocks of 8, 64, 512... cells, and skip any two blocks that are known to be tied. On `n` cells, `m` accepted ties take O((m + n log n) log n) time in all, however long they are. A refused tie keeps none of its work, so each one can take time in proportion to its length, and a search that tries many long ties can be quadratic. A write or a read of one position is O(log n), and the counts are O(1). Memory is O(n log n) at most.
 
 On a million cells, a million random ties that average 250,000 cells each take about 3 seconds and 140 MB (test/large.stet).
 
@@ -56,7 +56,7 @@ The answers:
 - A tie or a write inside the array is refused only if it would give one group two different values, and a refusal leaves every position tied as it was, with the value that it had.
 - `group` lists exactly the positions that are tied to one, once each and in ascending order. `groups` lists every such group once, ordered by their first positions.
 - `free_choices` and `group_count` are exact.
-- Every call comes to an end, and none panics unless you read outside the array.
+- Every call comes to an end, and none panics unless you read outside the array or ask for a negative size.
 
 The speed:
 - Looking up the group of a position or a block follows O(log n) links in a tree. `value` and `set` follow at most log2(n) + 1, and `are_tied` twice that. `values` makes one lookup for each position.
@@ -71,7 +71,7 @@ The speed:
 `stet add` repeats the proofs that rule out panics, and your release repeats some for your type of value. Each can take half a minute the first time.
 
 ### Checked at run time
-That the position you give to `value`, `are_tied` or `group` is inside the array.
+That the position you give to `value`, `are_tied` or `group` is inside the array, and that the size you give to `new` isn't negative.
 
 ### Only tested
 - The time of all other work, such as making a level of blocks, keeping or undoing a tie's joins, listing groups and reading the counts. test/speed.stet makes the worst calls on a million cells, under a limit on processor time.
