@@ -7,8 +7,9 @@
 // than it has blocks, so all the accepted ties together go down from it only that many times.
 part proofs/blocks
 
-import ./cells { Cells, Conflict, is_merged }
+import ./cells { Cells, Conflict, is_merged, keeps_values }
 import ./chains { connects, honors, honors_at, includes, is_implied }
+import ./declarations { Declaration }
 import ./forest { Forest, is_attached, join_count }
 import ./logarithm { log2 }
 
@@ -40,24 +41,24 @@ pub fn Blocks.new() -> Blocks {
 // first.
 pub fn Blocks.tie<T: Owned + Equal>(
   edit self,
-  edit cells: Cells<T>,
+  edit cells: Cells,
   first: Int,
   second: Int,
   length: Int,
+  log: [Declaration<T>],
 ) fails Conflict {
   require 0 <= first <= 2 * cells.size() - length, 0 <= second <= 2 * cells.size() - length
   proved require cells.is_committed() and @agrees_with(cells.roots())
   spec before = (old cells).roots()
 
-  claim cells.is_committed()
-    and @agrees_with(cells.roots())
-    and identical(cells.values, old cells.values)
+  claim cells.is_committed() and @agrees_with(cells.roots()) and cells.writes == old cells.writes
   claim if fails Conflict { a, b } {
     cells.roots() == before
       and connects(before, first, second, length, a, b)
-      and cells.disagree(before, a, b)
+      and cells.disagree(before, log, a, b)
   } else {
     is_merged(cells.roots(), before)
+      and keeps_values(before, cells.roots(), cells.writes, log)
       and honors(cells.roots(), first, second, length)
       and is_implied(before, first, second, length, cells.roots())
   }
@@ -70,7 +71,7 @@ pub fn Blocks.tie<T: Owned + Equal>(
 
   depth = @make_levels(cells, length)
   spec made = @levels
-  tie_through(edit @levels[..depth], edit cells, first, second, length) catch conflict {
+  tie_through(edit @levels[..depth], edit cells, first, second, length, log) catch conflict {
     roll_back(edit @levels[..depth], edit cells)
     proof same_joins(made, @levels)
     fail conflict
@@ -85,7 +86,7 @@ pub fn Blocks.tie<T: Owned + Equal>(
 }
 
 // Makes any missing level whose blocks fit in this length, and returns how many levels do fit.
-fn Blocks.make_levels<T: Owned + Equal>(edit self, cells: Cells<T>, length: Int) -> Size {
+fn Blocks.make_levels(edit self, cells: Cells, length: Int) -> Size {
   require length <= 2 * cells.size()
   proved require @agrees_with(cells.roots())
   claim @agrees_with(cells.roots())
@@ -113,10 +114,11 @@ fn Blocks.make_levels<T: Owned + Equal>(edit self, cells: Cells<T>, length: Int)
 // Ties two stretches through the last of the levels, whose blocks are no wider than they are.
 fn tie_through<T: Owned + Equal>(
   edit levels: [Level],
-  edit cells: Cells<T>,
+  edit cells: Cells,
   first: Int,
   second: Int,
   length: Int,
+  log: [Declaration<T>],
 ) fails Conflict {
   require 0 <= first <= 2 * cells.size() - length, 0 <= second <= 2 * cells.size() - length
   require levels.size <= max_levels
@@ -126,13 +128,14 @@ fn tie_through<T: Owned + Equal>(
   spec before = (old cells).roots()
   decreases levels.size
 
-  claim identical(cells.values, old cells.values)
+  claim cells.writes == old cells.writes
     and cells.committed_roots() == (old cells).committed_roots()
   claim have_same_commits(levels, old levels)
   claim if fails Conflict { a, b } {
-    connects(before, first, second, length, a, b) and cells.disagree(before, a, b)
+    connects(before, first, second, length, a, b) and cells.disagree(before, log, a, b)
   } else {
     is_merged(cells.roots(), before)
+      and keeps_values(before, cells.roots(), cells.writes, log)
       and honors(cells.roots(), first, second, length)
       and is_implied(before, first, second, length, cells.roots())
       and all_agree(levels, cells.roots())
@@ -150,7 +153,7 @@ fn tie_through<T: Owned + Equal>(
     Forest.root.calls.size <= 3 * length - 3
   }
 
-  if levels.is_empty() { return cells.join_stretches(first, second, length) }
+  if levels.is_empty() { return cells.join_stretches(first, second, length, log) }
 
   top = levels.size - 1
   width = levels[top].width
@@ -165,6 +168,7 @@ fn tie_through<T: Owned + Equal>(
 
     // So far nothing is tied that the tie doesn't imply.
     invariant is_merged(cells.roots(), before)
+      and keeps_values(before, cells.roots(), cells.writes, log)
       and is_implied(before, first, second, length, cells.roots())
 
     // There are at most `growth` passes, and each keeps within both limits on lookups.
@@ -182,7 +186,7 @@ fn tie_through<T: Owned + Equal>(
     proof pass_fits(passes, width, covered)
     proof part_is_implied(before, first, second, length, start, offset, width)
     if a != b {
-      tie_through(edit levels[..top], edit cells, first + offset, second + offset, width)
+      tie_through(edit levels[..top], edit cells, first + offset, second + offset, width, log)
       proof still_agrees(blocks, width, start, cells.roots())
       levels[top].forest.join(a, b)
       proof joined_blocks_agree(
@@ -205,10 +209,10 @@ fn tie_through<T: Owned + Equal>(
   }
 }
 
-fn commit<T: Owned + Equal>(edit levels: [Level], edit cells: Cells<T>) {
+fn commit(edit levels: [Level], edit cells: Cells) {
   claim cells.is_committed()
     and cells.roots() == (old cells).roots()
-    and identical(cells.values, old cells.values)
+    and cells.writes == old cells.writes
   claim every i, level in levels {
     level.forest.is_committed()
       and level.forest.roots() == (old levels)[i].forest.roots()
@@ -219,10 +223,10 @@ fn commit<T: Owned + Equal>(edit levels: [Level], edit cells: Cells<T>) {
   cells.commit()
 }
 
-fn roll_back<T: Owned + Equal>(edit levels: [Level], edit cells: Cells<T>) {
+fn roll_back(edit levels: [Level], edit cells: Cells) {
   claim cells.is_committed()
     and cells.roots() == (old cells).committed_roots()
-    and identical(cells.values, old cells.values)
+    and cells.writes == old cells.writes
   claim every i, level in levels {
     level.forest.is_committed()
       and level.forest.roots() == (old levels)[i].forest.committed_roots()

@@ -2,25 +2,28 @@
 part proofs/cells
 
 import ./chains { connects, group_of, honors, honors_at, includes, is_implied }
+import ./declarations {
+  Declaration, are_alike, are_equal, has_consistent_equality, value_at, written,
+}
 import ./forest { Forest, is_attached, is_root }
 import ./logarithm { log2 }
 import ./mirror { position_at }
 import ./rings { Rings }
 
-// A group's value is kept at its root. A root that has a value is never put under one that has
-// none, so no join moves a value, and rolling back doesn't have to restore any.
-pub type Cells<T: Owned + Equal> {
+// A group's root has the turn of the write whose value it shows. A root that has a write is never
+// put under one that has none, so no join moves a write, and rolling back doesn't restore any.
+pub type Cells {
   forest: Forest,
-  pub readonly values: List<T?>,
+  pub readonly writes: List<Size?>,
   pub readonly counts: Counts,
   committed_counts: Counts,
   rings: Rings,  // These only follow the joins that have been committed.
 }
-  claim is_sound(@forest.roots(), @values, @counts)
-  claim is_sound(@forest.committed_roots(), @values, @committed_counts)
+  claim is_sound(@forest.roots(), @writes, @counts)
+  claim is_sound(@forest.committed_roots(), @writes, @committed_counts)
   claim @rings.labels() == @forest.committed_roots()
-  claim is_nearly_balanced(@forest.roots(), @forest.skews(), @values)
-  claim is_nearly_balanced(@forest.committed_roots(), @forest.committed_skews(), @values)
+  claim is_nearly_balanced(@forest.roots(), @forest.skews(), @writes)
+  claim is_nearly_balanced(@forest.committed_roots(), @forest.committed_skews(), @writes)
 
 // The number of groups, and of those that have no value.
 pub data Counts { groups: Size, free: Size }
@@ -28,21 +31,21 @@ pub data Counts { groups: Size, free: Size }
 // Two positions whose groups can't be joined, because they hold different values.
 pub data Conflict { a: Int, b: Int }
 
-pub fn Cells.new(size: Size) -> Cells<T> {
+pub fn Cells.new(size: Size) -> Cells {
   claim result.roots() == range_list(0, size) and result.is_committed()
-  claim every value in result.values { value is none }
+  claim every write in result.writes { write is none }
 
   counts = Counts { groups: size, free: size }
   Cells {
     forest: Forest.new(size),
-    values: List.filled_by(size, _ => none),
+    writes: List.filled_by(size, _ => none),
     counts,
     committed_counts: counts,
     rings: Rings.new(size),
   }
 }
 
-pub fn Cells.size(self) -> Size { @values.size }
+pub fn Cells.size(self) -> Size { @writes.size }
 
 pub fn Cells.root(self, position: Int) -> Int {
   require 0 <= position < @size()
@@ -52,10 +55,11 @@ pub fn Cells.root(self, position: Int) -> Int {
   @forest.root(position)
 }
 
-pub fn Cells.value(self, position: Int) -> read T? {
+// Returns the turn of the write whose value a position shows.
+pub fn Cells.write_shown_at(self, position: Int) -> Size? {
   require 0 <= position < @size()
 
-  try @values[@root(position)]
+  @writes[@root(position)]
 }
 
 pub fn Cells.group(self, position: Int) -> List<Int> {
@@ -65,43 +69,35 @@ pub fn Cells.group(self, position: Int) -> List<Int> {
   @rings.members(position)
 }
 
-// Gives a position's group a value, or returns false if it already has a different one. A write
-// can't be rolled back, so every join has to have been committed.
-pub fn Cells.write(edit self, position: Int, take value: T) -> Bool {
-  require 0 <= position < @size()
-  proved require @is_committed()
-  spec root = (old self).roots()[position]
-
-  claim result == ((old @values)[root] is none or (old @values)[root] == old value)
+// Gives a write's value to a group that has none. A write can't be rolled back, so every join has
+// to have been committed.
+pub fn Cells.write(edit self, root: Int, turn: Size) {
+  require 0 <= root < @size()
+  proved require @is_committed() and is_free_root(@roots(), @writes, root)
   claim @roots() == old @roots() and @is_committed()
-  claim if (old @values)[root] is none {
-    identical(@values, (old @values).with_item_at(root, some(old value)))
-  } else {
-    identical(self, old self)
-  }
+  claim @writes == (old @writes).with_item_at(root, some(turn))
 
-  holder = @root(position)
-  if @values[holder] is some(known) { return known == value }
-  proof root_is_counted(@roots(), @values, holder)
-  @values[holder] = value
+  proof root_is_counted(@roots(), @writes, root)
+  @writes[root] = turn
   @counts.free -= 1
   @committed_counts = @counts
-  proof write_is_counted(@roots(), old @values, @values, holder)
-
-  // Without this, an importer's release needs a long search.
-  proof write_keeps_values(@roots(), old @values, @values, holder)
-  true
+  proof write_is_counted(@roots(), old @writes, @writes, root)
 }
 
 // Puts two positions in one group.
-pub fn Cells.join(edit self, first: Int, second: Int) fails Conflict {
+pub fn Cells.join<T: Owned + Equal>(edit self, first: Int, second: Int, log: [Declaration<T>])
+    fails Conflict {
   require 0 <= first < @size(), 0 <= second < @size()
   spec before = old @roots()
 
-  claim identical(@values, old @values) and @committed_roots() == old @committed_roots()
+  claim @writes == old @writes and @committed_roots() == old @committed_roots()
+  claim keeps_values(before, @roots(), @writes, log)
   claim Forest.root.calls.size == 2
   claim if fails Conflict { a, b } {
-    @roots() == before and a == before[first] and b == before[second] and @disagree(before, a, b)
+    @roots() == before
+      and a == before[first]
+      and b == before[second]
+      and @disagree(before, log, a, b)
   } else {
     is_attached(before, @roots(), before[first], before[second])
       or is_attached(before, @roots(), before[second], before[first])
@@ -111,12 +107,16 @@ pub fn Cells.join(edit self, first: Int, second: Int) fails Conflict {
   b = @root(second)
   if a == b { return }
 
-  proof root_is_counted(@roots(), @values, a)
-  proof root_is_counted(@roots(), @values, b)
-  a_is_free = @values[a] is none
-  b_is_free = @values[b] is none
-  if not a_is_free and not b_is_free and not are_equal(@values[a], @values[b]) {
-    fail Conflict { a, b }
+  proof root_is_counted(@roots(), @writes, a)
+  proof root_is_counted(@roots(), @writes, b)
+  a_is_free = @writes[a] is none
+  b_is_free = @writes[b] is none
+  if @writes[a] is some(x) and @writes[b] is some(y) {
+    if value_at(log, x) is some(one)
+        and value_at(log, y) is some(other)
+        and not are_equal(one, other) {
+      fail Conflict { a, b }
+    }
   }
 
   // A position's group gets a value only once, so ignoring the sizes then lengthens its path to the
@@ -131,29 +131,35 @@ pub fn Cells.join(edit self, first: Int, second: Int) fails Conflict {
 
   @counts.groups -= 1
   if a_is_free or b_is_free { @counts.free -= 1 }
-  proof join_stays_balanced((old self).forest, @forest, @values, a, b)
-  proof join_keeps_values(before, @forest.roots(), @values, a, b)
-  proof join_is_counted(before, @forest.roots(), @values, a, b)
-  proof join_is_counted(before, @forest.roots(), @values, b, a)
+  proof join_stays_balanced((old self).forest, @forest, @writes, a, b)
+  proof join_is_counted(before, @forest.roots(), @writes, a, b)
+  proof join_is_counted(before, @forest.roots(), @writes, b, a)
 }
 
 // Joins two stretches cell by cell, given the places where they start. If that fails, the cells
 // before the conflict stay joined until the caller rolls back.
-pub fn Cells.join_stretches(edit self, first: Int, second: Int, length: Int) fails Conflict {
+pub fn Cells.join_stretches<T: Owned + Equal>(
+  edit self,
+  first: Int,
+  second: Int,
+  length: Int,
+  log: [Declaration<T>],
+) fails Conflict {
   require 0 <= first <= 2 * @size() - length, 0 <= second <= 2 * @size() - length
   spec before = old @roots()
 
-  claim identical(@values, old @values) and @committed_roots() == old @committed_roots()
-  claim is_merged(@roots(), before)
+  claim @writes == old @writes and @committed_roots() == old @committed_roots()
+  claim is_merged(@roots(), before) and keeps_values(before, @roots(), @writes, log)
   claim Forest.root.calls.size <= 2 * max(length, 0)
   claim if fails Conflict { a, b } {
-    connects(before, first, second, length, a, b) and @disagree(before, a, b)
+    connects(before, first, second, length, a, b) and @disagree(before, log, a, b)
   } else {
     honors(@roots(), first, second, length) and is_implied(before, first, second, length, @roots())
   }
 
   for offset in 0..length {
     invariant is_merged(@roots(), before) and honors(@roots(), first, second, offset)
+    invariant keeps_values(before, @roots(), @writes, log)
     invariant Forest.root.calls.size <= 2 * offset
     invariant is_implied(before, first, second, length, @roots())
 
@@ -165,13 +171,13 @@ pub fn Cells.join_stretches(edit self, first: Int, second: Int, length: Int) fai
       }
     }
 
-    @join(p, q)
+    @join(p, q, log)
   }
 }
 
 // Keeps the joins that were made since the last commit.
 pub fn Cells.commit(edit self) {
-  claim @roots() == old @roots() and @is_committed() and identical(@values, old @values)
+  claim @roots() == old @roots() and @is_committed() and @writes == old @writes
 
   for index in 0..@forest.new_join_count() {
     invariant @rings.labels() == @forest.roots_after(index)
@@ -186,17 +192,10 @@ pub fn Cells.commit(edit self) {
 
 // Takes back the joins that were made since the last commit.
 pub fn Cells.roll_back(edit self) {
-  claim @roots() == old @committed_roots() and @is_committed() and identical(@values, old @values)
+  claim @roots() == old @committed_roots() and @is_committed() and @writes == old @writes
 
   @forest.roll_back()
   @counts = @committed_counts
-}
-
-// A user's `==` may panic. A claim can ask whether this call returns, and can't ask that of `==`.
-fn are_equal<T: Owned + Equal>(a: T?, b: T?) -> Bool {
-  claim result == (a == b)
-
-  a == b
 }
 
 // The claims are written in terms of these definitions, which are never compiled.
@@ -215,71 +214,77 @@ pub spec fn is_merged(after: [Int], before: [Int]) -> Bool {
 }
 
 // Both positions are among these roots, and their values differ.
-pub spec fn Cells.disagree(self, roots: [Int], a: Int, b: Int) -> Bool {
+pub spec fn Cells.disagree<T: Owned + Equal>(
+  self,
+  roots: [Int],
+  log: [Declaration<T>],
+  a: Int,
+  b: Int,
+) -> Bool {
   is_root(roots, a)
     and is_root(roots, b)
-    and @values.get(a) is some(some(x))
-    and @values.get(b) is some(some(y))
-    and x != y
+    and @writes.get(a) is some(some(x))
+    and @writes.get(b) is some(some(y))
+    and written(log, x) != written(log, y)
 }
 
-// The values are identical or equal. It takes both words, since a NaN isn't equal to itself, and
-// 0.0 and -0.0 aren't identical.
-pub spec fn are_alike<T: Owned + Equal>(a: T?, b: T?) -> Bool {
-  identical(a, b) or (are_equal(a, b) returns _ and are_equal(a, b))
-}
-
-// Whether two of these values are always alike when a third is like them both. That's so for the
-// built-in `==`, but not for one that means "close enough". An importer has to prove the claims
-// below Cells for its own type, so they mustn't assume anything about `==`.
-pub spec fn has_consistent_equality<T: Owned + Equal>(values: [T?]) -> Bool {
-  every a in values {
-    every b in values {
-      every c in values {
-        if a is not none and are_alike(a, b) and are_alike(a, c) { are_alike(b, c) }
-      }
-    }
-  }
-}
-
-spec fn is_sound<T: Owned + Equal>(roots: [Int], values: [T?], counts: Counts) -> Bool {
-  roots.size == values.size
-    and (every p in 0..roots.size { is_root(roots, roots[p]) })
-    and has_values_at_roots(roots, values)
-    and counts.groups == root_count(roots)
-    and counts.free == free_root_count(roots, values)
-}
-
-// A value that's stored anywhere in a group is at its root too.
-spec fn has_values_at_roots<T: Owned + Equal>(roots: [Int], values: [T?]) -> Bool {
+// Each position that showed a value still shows one like it, if `==` is consistent.
+pub spec fn keeps_values<T: Owned + Equal>(
+  before: [Int],
+  after: [Int],
+  writes: [Size?],
+  log: [Declaration<T>],
+) -> Bool {
   opaque
 
-  require roots.size == values.size, every p in 0..roots.size { is_root(roots, roots[p]) }
-
-  is_consistent = has_consistent_equality(values)
-  every p in 0..roots.size {
-    values[p] is none
-      or (values[roots[p]] is not none
-        and (not is_consistent or are_alike(values[p], values[roots[p]])))
+  not has_consistent_equality(log) or every p in 0..before.size {
+    was = value_shown(before, writes, log, p)
+    was is none or are_alike(was, value_shown(after, writes, log, p))
   }
+}
+
+pub spec fn value_shown<T: Owned>(
+  roots: [Int],
+  writes: [Size?],
+  log: [Declaration<T>],
+  p: Int,
+) -> T? {
+  written(log, try (try writes.get(try roots.get(p))))
+}
+
+spec fn is_sound(roots: [Int], writes: [Size?], counts: Counts) -> Bool {
+  roots.size == writes.size
+    and (every p in 0..roots.size { is_root(roots, roots[p]) })
+    and has_writes_at_roots(roots, writes)
+    and counts.groups == root_count(roots)
+    and counts.free == free_root_count(roots, writes)
+}
+
+// If any position in a group has a write, its root has one too.
+spec fn has_writes_at_roots(roots: [Int], writes: [Size?]) -> Bool {
+  opaque
+
+  require roots.size == writes.size, every p in 0..roots.size { is_root(roots, roots[p]) }
+
+  every p in 0..roots.size { writes[p] is none or writes[roots[p]] is not none }
 }
 
 // A position's path has at most one link more than in a balanced tree, and none until it has a
 // value.
-spec fn is_nearly_balanced<T: Owned + Equal>(roots: [Int], skews: [Int], values: [T?]) -> Bool {
+spec fn is_nearly_balanced(roots: [Int], skews: [Int], writes: [Size?]) -> Bool {
   opaque
 
   every p in 0..roots.size {
-    (skews.get(p) else 0) <= Int(values.get(roots[p]) is some(some(_)))
+    (skews.get(p) else 0) <= Int(writes.get(roots[p]) is some(some(_)))
   }
 }
 
 spec fn root_count(roots: [Int]) -> Int { range_list(0, roots.size).count(p => is_root(roots, p)) }
 
-spec fn free_root_count<T: Owned + Equal>(roots: [Int], values: [T?]) -> Int {
-  range_list(0, roots.size).count(p => is_free_root(roots, values, p))
+spec fn free_root_count(roots: [Int], writes: [Size?]) -> Int {
+  range_list(0, roots.size).count(p => is_free_root(roots, writes, p))
 }
 
-spec fn is_free_root<T: Owned + Equal>(roots: [Int], values: [T?], p: Int) -> Bool {
-  is_root(roots, p) and p < values.size and values[p] is none
+spec fn is_free_root(roots: [Int], writes: [Size?], p: Int) -> Bool {
+  is_root(roots, p) and p < writes.size and writes[p] is none
 }

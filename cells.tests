@@ -1,26 +1,37 @@
+// Makes a write at each of the given positions, and returns the log of them.
+fn Cells.write_all<T: Owned + Copy>(edit self, writes: [(Int, T)]) -> List<Declaration<T>> {
+  var log = List<Declaration<T>>()
+  for turn, (position, value) in writes {
+    @write(position, turn)
+    log.push(Declaration { number: turn + 1, statement: :set(position, value) })
+  }
+
+  log
+}
+
 test "a value reaches the whole group, even from the smaller side of a join" {
-  var cells = Cells<Int>.new(5)
-  expect cells.write(4, 7)
-  cells.join(0, 1)
-  cells.join(1, 2)
-  if each(false, true) { cells.join(2, 4) } else { cells.join(4, 2) }
-  expect cells.value(0) == 7 and cells.value(3) is none
+  var cells = Cells.new(5)
+  log = cells.write_all([(4, 7)])
+  cells.join(0, 1, log)
+  cells.join(1, 2, log)
+  if each(false, true) { cells.join(2, 4, log) } else { cells.join(4, 2, log) }
+  expect cells.write_shown_at(0) == 0 and cells.write_shown_at(3) is none
   expect cells.counts.free == 1
 }
 
 test "groups with values can be joined only if the values are equal" {
-  var cells = Cells<Text>.new(3)
-  expect cells.write(0, "red") and cells.write(1, "red") and cells.write(2, "blue")
-  expect cells.join(0, 2) fails Conflict { a: 0, b: 2 }
-  cells.join(0, 1)
+  var cells = Cells.new(3)
+  log = cells.write_all<Text>([(0, "red"), (1, "red"), (2, "blue")])
+  expect cells.join(0, 2, log) fails Conflict { a: 0, b: 2 }
+  cells.join(0, 1, log)
   expect cells.root(0) == cells.root(1) and cells.counts.free == 0
-  expect cells.write(1, "red") and not cells.write(1, "blue")
+  expect value_at(log, try cells.write_shown_at(1)) == "red"
 }
 
 test "rolling back takes an implied value away again" {
-  var cells = Cells<Int>.new(2)
-  expect cells.write(0, 7)
-  cells.join(0, 1)
+  var cells = Cells.new(2)
+  log = cells.write_all([(0, 7)])
+  cells.join(0, 1, log)
   cells.roll_back()
-  expect cells.value(0) == 7 and cells.value(1) is none and cells.counts.free == 1
+  expect cells.write_shown_at(0) == 0 and cells.write_shown_at(1) is none and cells.counts.free == 1
 }

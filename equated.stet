@@ -9,16 +9,29 @@ must terminate
 part proofs/equated
 
 import ./blocks { Blocks, joins_are_few }
-import ./cells { Cells, are_alike, has_consistent_equality, is_merged }
+import ./cells { Cells, is_merged, keeps_values, value_shown }
 import ./chains { firsts, group_is_listed, group_of, honors, honors_at, includes, is_first }
 import ./counting { count_at_most }
+import ./declarations { are_alike, are_equal, has_consistent_equality, value_at }
 import ./forest { Forest }
 import ./logarithm { log2 }
 import ./mirror
 
 // Positions count from 0. A call that reads requires a position inside the array, as an index does.
-pub type EquatedArray<T: Owned + Equal> { cells: Cells<T>, blocks: Blocks }
+pub type EquatedArray<T: Owned + Equal> {
+  cells: Cells,
+  blocks: Blocks,
+  log: List<Declaration<T>>,
+  last_number: Int,
+}
   claim @cells.is_committed() and @blocks.agrees_with(@cells.roots())
+
+// A tie or a write that was accepted, with its `number` and its `statement`.
+pub type Declaration<T: Owned> = declarations.Declaration<T>
+
+// What was declared: `:tie(first, second, length)`, `:tie_reversed(first, second, length)` or
+// `:set(position, value)`.
+pub type Statement<T: Owned> = declarations.Statement<T>
 
 // Why a tie or a write was refused. The array is then as it was before the call.
 pub type Refusal =
@@ -44,7 +57,7 @@ pub fn EquatedArray.new(size: Size) -> EquatedArray<T> {
   claim result.grouping() == range_list(0, size)
   claim every p in 0..size { result.known(p) is none }
 
-  EquatedArray { cells: Cells.new(size), blocks: Blocks.new() }
+  EquatedArray { cells: Cells.new(size), blocks: Blocks.new(), log: [], last_number: 0 }
 }
 
 pub fn EquatedArray.size(self) -> Size {
@@ -66,7 +79,7 @@ pub fn EquatedArray.value(self, position: Int) -> read T? {
   claim identical(result, @known(position))
   claim Forest.parent.calls.size <= log2(@size()) + 1
 
-  @cells.value(position)
+  value_at(@log, try @cells.write_shown_at(position))
 }
 
 // Returns the value of every position, in order.
@@ -140,6 +153,12 @@ pub fn EquatedArray.groups(self) -> List<List<Int>> {
   groups
 }
 
+// Returns the number of the latest tie or write that was accepted, or 0 if there hasn't been one.
+pub fn EquatedArray.last_number(self) -> Int { @last_number }
+
+// Returns the declarations that stand, in the order they were made.
+pub fn EquatedArray.declarations(self) -> [Declaration<T>] { @log }
+
 // Fills a position, and so every position that's tied to it, now or later.
 pub fn EquatedArray.set(edit self, position: Int, take value: T) fails Refusal {
   claim (fails :out_of_range) == not (0 <= position < @size())
@@ -162,7 +181,16 @@ pub fn EquatedArray.set(edit self, position: Int, take value: T) fails Refusal {
   claim Forest.root.calls.size <= 1 and @block_joins() == old @block_joins()
 
   if not (0 <= position < @size()) { fail :out_of_range }
-  if not @cells.write(position, value) { fail :already_known(position) }
+  root = @cells.root(position)
+  if @cells.writes[root] is some(turn) {
+    if value_at(@log, turn) is some(known) and not are_equal(known, value) {
+      fail :already_known(position)
+    }
+  } else {
+    @cells.write(root, @log.size)
+  }
+
+  @record(:set(position, value))
 }
 
 // Declares that the stretch that starts at `second` repeats the one that starts at `first`. They
@@ -188,6 +216,7 @@ pub fn EquatedArray.tie(edit self, first: Int, second: Int, length: Int) fails R
   if not (@has_stretch(first, length) and @has_stretch(second, length)) { fail :out_of_range }
   proof places_match(tie, @size(), second)
   @tie_places(first, second, length)
+  @record(:tie(first, second, length))
 }
 
 // Declares that the stretch that starts at `second` mirrors the one that starts at `first`. Each is
@@ -215,6 +244,7 @@ pub fn EquatedArray.tie_reversed(edit self, first: Int, second: Int, length: Int
   start = mirror.reversed_start(second, length, @size())
   proof places_match(tie, @size(), start)
   @tie_places(first, start, length)
+  @record(:tie_reversed(first, second, length))
 }
 
 fn EquatedArray.has_stretch(self, start: Int, length: Int) -> Bool {
@@ -224,11 +254,18 @@ fn EquatedArray.has_stretch(self, start: Int, length: Int) -> Bool {
 fn EquatedArray.tie_places(edit self, first: Int, second: Int, length: Int) fails Refusal {
   require 0 <= first <= 2 * @size() - length, 0 <= second <= 2 * @size() - length
 
-  @blocks.tie(edit @cells, first, second, length) catch conflict {
+  @blocks.tie(edit @cells, first, second, length, @log) catch conflict {
     fail :conflict(conflict.a, conflict.b)
   }
 
   proof values_are_kept(old self, self)
+}
+
+fn EquatedArray.record(edit self, take statement: Statement<T>) {
+  // It would take centuries of calls to reach the largest Int. The numbers would then stop there,
+  // since a tie or a write mustn't panic, or be refused without a conflict.
+  @last_number = @last_number.saturating_add(1)
+  @log.push(Declaration { number: @last_number, statement })
 }
 
 // The claims are written in terms of these definitions, which are never compiled.
@@ -238,7 +275,7 @@ pub spec fn EquatedArray.grouping(self) -> [Int] { @cells.roots() }
 
 // The value that a position shows.
 pub spec fn EquatedArray.known(self, position: Int) -> T? {
-  try @cells.values.get(try @grouping().get(position))
+  value_shown(@grouping(), @cells.writes, @log, position)
 }
 
 // Each group has exactly one leader, so counting leaders counts groups.
@@ -298,7 +335,7 @@ pub spec fn EquatedArray.adds(self, tie: Tie, before: EquatedArray<T>) -> Bool {
 // values can be equal without being identical, as 0.0 and -0.0 are, a group may keep either.
 pub spec fn EquatedArray.keeps_values_of(self, before: EquatedArray<T>) -> Bool {
   (every p in 0..@size() { before.known(p) is none or @known(p) is not none })
-    and (not has_consistent_equality(before.cells.values) or every p in 0..@size() {
+    and (not has_consistent_equality(before.log) or every p in 0..@size() {
       before.known(p) is none or are_alike(before.known(p), @known(p))
     })
     and every p in 0..@size() {

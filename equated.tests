@@ -137,3 +137,42 @@ test "a copy can be changed without touching the original" {
   trial.tie(0, 1, 1)
   expect shown(trial) == "aa" and shown(array) == "a."
 }
+
+test "every accepted call is numbered and listed, even if it adds nothing" {
+  var array = array_of("....")
+  expect array.last_number() == 0 and array.declarations().is_empty()
+  array.set(0, 'a')
+  array.tie(0, 2, 2)
+  array.set(2, 'a')
+  array.tie_reversed(4, 1, 0)
+  expect array.last_number() == 4
+  expect array.declarations() == [
+    Declaration { number: 1, statement: :set(0, 'a') },
+    Declaration { number: 2, statement: :tie(0, 2, 2) },
+    Declaration { number: 3, statement: :set(2, 'a') },
+    Declaration { number: 4, statement: :tie_reversed(4, 1, 0) },
+  ]
+}
+
+test "a refused call gets no number" {
+  var array = array_of("ab")
+  expect array.set(0, 'x') fails :already_known(0)
+  expect array.set(2, 'x') fails :out_of_range
+  expect array.tie(0, 1, 1) fails :conflict(0, 1)
+  expect array.tie_reversed(0, 1, 2) fails :out_of_range
+  expect array.last_number() == 2 and array.declarations().size == 2
+  array.tie(0, 0, 0)
+  expect array.last_number() == 3
+}
+
+// This only compiles if the array never copies a value.
+fn is_held_and_listed<T: Owned + Equal>(take value: T, expected: T) -> Bool {
+  var array = EquatedArray<T>.new(2)
+  array.set(0, value)
+  array.tie(0, 1, 1)
+  array.value(1) == expected
+    and array.declarations()[0].statement is :set(0, listed)
+    and listed == expected
+}
+
+expect is_held_and_listed<Text>("red", "red")

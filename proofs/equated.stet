@@ -14,7 +14,9 @@ proof fn places_match(tie: Tie, size: Int, start: Int) {
 
 proof fn values_are_kept<T: Owned + Equal>(before: EquatedArray<T>, after: EquatedArray<T>) {
   require is_merged(after.grouping(), before.grouping()),
-    identical(after.cells.values, before.cells.values)
+    after.cells.writes == before.cells.writes,
+    identical(after.log, before.log),
+    keeps_values(before.grouping(), after.grouping(), before.cells.writes, before.log)
   claim after.keeps_values_of(before)
 }
 

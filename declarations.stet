@@ -1,0 +1,47 @@
+// What the user has declared. An array keeps a log of the declarations that stand, and the rest of
+// the package refers to one by its turn, which is its index in that log.
+
+pub data Declaration<T: Owned> { number: Int, statement: Statement<T> }
+
+// Each case is named after a call, and holds that call's arguments.
+pub type Statement<T: Owned> = tie(Int, Int, Int) | tie_reversed(Int, Int, Int) | set(Int, T)
+
+// Returns the value that was written at a turn, or none if that turn isn't a write.
+pub fn value_at<T: Owned>(log: [Declaration<T>], turn: Int) -> read T? {
+  if (try log.get(turn)).statement is :set(_, value) { value } else { none }
+}
+
+// A user's `==` may panic. A claim can ask whether this call returns, and can't ask that of `==`.
+pub fn are_equal<T: Owned + Equal>(a: T, b: T) -> Bool {
+  claim result == (a == b)
+
+  a == b
+}
+
+// The claims are written in terms of these definitions, which are never compiled.
+
+// The values are identical or equal. It takes both words, since a NaN isn't equal to itself, and
+// 0.0 and -0.0 aren't identical.
+pub spec fn are_alike<T: Owned + Equal>(a: T?, b: T?) -> Bool {
+  identical(a, b)
+    or (a is some(x) and b is some(y) and are_equal(x, y) returns _ and are_equal(x, y))
+}
+
+// Whether two of the written values are always alike when a third is like them both. That's so for
+// the built-in `==`, but not for one that means "close enough". An importer has to prove some of
+// the claims for its own type, so they mustn't assume anything about `==`.
+pub spec fn has_consistent_equality<T: Owned + Equal>(log: [Declaration<T>]) -> Bool {
+  every i in 0..log.size {
+    every j in 0..log.size {
+      every k in 0..log.size {
+        (a, b, c) = (written(log, i), written(log, j), written(log, k))
+        if a is not none and are_alike(a, b) and are_alike(a, c) { are_alike(b, c) }
+      }
+    }
+  }
+}
+
+// The value that was written at a turn, if there is such a write.
+pub spec fn written<T: Owned>(log: [Declaration<T>], turn: Int?) -> T? {
+  if (try log.get(try turn)).statement is :set(_, value) { value } else { none }
+}
