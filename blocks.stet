@@ -48,10 +48,10 @@ pub fn Blocks.tie<T: Owned + Equal>(
   log: [Declaration<T>],
 ) fails Conflict {
   require 0 <= first <= 2 * cells.size() - length, 0 <= second <= 2 * cells.size() - length
-  proved require cells.is_committed() and @agrees_with(cells.roots())
+  proved require cells.is_before(log.size) and @agrees_with(cells.roots())
   spec before = (old cells).roots()
 
-  claim cells.is_committed() and @agrees_with(cells.roots()) and cells.writes == old cells.writes
+  claim @agrees_with(cells.roots()) and cells.writes == old cells.writes
   claim if fails Conflict { a, b } {
     cells.roots() == before
       and connects(before, first, second, length, a, b)
@@ -72,17 +72,22 @@ pub fn Blocks.tie<T: Owned + Equal>(
   depth = @make_levels(cells, length)
   spec made = @levels
   tie_through(edit @levels[..depth], edit cells, first, second, length, log) catch conflict {
-    roll_back(edit @levels[..depth], edit cells)
+    @roll_back(edit cells, log.size)
     proof same_joins(made, @levels)
     fail conflict
   }
 
   proof still_agree(made, before, cells.roots())
-  spec joined = @levels
   proof joins_are_split(made, depth)
-  proof joins_are_split(joined, depth)
-  commit(edit @levels[..depth], edit cells)
-  proof same_joins(joined, @levels)
+  proof joins_are_split(@levels, depth)
+}
+
+// Takes back the tie that was made at a turn, which has to be the newest.
+pub fn Blocks.roll_back(edit self, edit cells: Cells, turn: Size) {
+  claim cells.roots() == (old cells).roots_before(turn) and cells.writes == old cells.writes
+
+  for edit level in @levels { level.forest.roll_back(turn) }
+  cells.roll_back(turn)
 }
 
 // Makes any missing level whose blocks fit in this length, and returns how many levels do fit.
@@ -129,8 +134,8 @@ fn tie_through<T: Owned + Equal>(
   decreases levels.size
 
   claim cells.writes == old cells.writes
-    and cells.committed_roots() == (old cells).committed_roots()
-  claim have_same_commits(levels, old levels)
+    and cells.roots_before(log.size) == (old cells).roots_before(log.size)
+  claim have_same_past(levels, old levels, log.size)
   claim if fails Conflict { a, b } {
     connects(before, first, second, length, a, b) and cells.disagree(before, log, a, b)
   } else {
@@ -161,7 +166,7 @@ fn tie_through<T: Owned + Equal>(
   spec var passes = 0
   spec var covered = 0
   while done < length {
-    invariant have_same_commits(levels, old levels) and all_agree(levels, cells.roots())
+    invariant have_same_past(levels, old levels, log.size) and all_agree(levels, cells.roots())
 
     // The first `done` cells are tied.
     invariant 0 <= done <= length and honors(cells.roots(), first, second, done)
@@ -188,7 +193,7 @@ fn tie_through<T: Owned + Equal>(
     if a != b {
       tie_through(edit levels[..top], edit cells, first + offset, second + offset, width, log)
       proof still_agrees(blocks, width, start, cells.roots())
-      levels[top].forest.join(a, b)
+      levels[top].forest.join(a, b, log.size)
       proof joined_blocks_agree(
         blocks,
         levels[top].forest.roots(),
@@ -209,41 +214,11 @@ fn tie_through<T: Owned + Equal>(
   }
 }
 
-fn commit(edit levels: [Level], edit cells: Cells) {
-  claim cells.is_committed()
-    and cells.roots() == (old cells).roots()
-    and cells.writes == old cells.writes
-  claim every i, level in levels {
-    level.forest.is_committed()
-      and level.forest.roots() == (old levels)[i].forest.roots()
-      and level.width == (old levels)[i].width
-  }
-
-  for edit level in levels { level.forest.commit() }
-  cells.commit()
-}
-
-fn roll_back(edit levels: [Level], edit cells: Cells) {
-  claim cells.is_committed()
-    and cells.roots() == (old cells).committed_roots()
-    and cells.writes == old cells.writes
-  claim every i, level in levels {
-    level.forest.is_committed()
-      and level.forest.roots() == (old levels)[i].forest.committed_roots()
-      and level.width == (old levels)[i].width
-  }
-
-  for edit level in levels { level.forest.roll_back() }
-  cells.roll_back()
-}
-
 // The claims are written in terms of these definitions, which are never compiled.
 
-// Every level is committed, and says only what's true of the cells that have these roots.
+// Every level says only what's true of the cells that have these roots.
 pub spec fn Blocks.agrees_with(self, roots: [Int]) -> Bool {
-  3 * @levels.size <= log2(roots.size) + 1
-    and all_agree(@levels, roots)
-    and every level in @levels { level.forest.is_committed() }
+  3 * @levels.size <= log2(roots.size) + 1 and all_agree(@levels, roots)
 }
 
 // The number of times that two trees of blocks have been joined, on all the levels.
@@ -278,8 +253,8 @@ spec fn width_after(levels: [Level], depth: Int) -> Int {
   growth * (levels.get(depth - 1)?.width else 1)
 }
 
-spec fn have_same_commits(a: [Level], b: [Level]) -> Bool {
+spec fn have_same_past(a: [Level], b: [Level], turn: Int) -> Bool {
   a.size == b.size and every i in 0..a.size {
-    a[i].width == b[i].width and a[i].forest.committed_roots() == b[i].forest.committed_roots()
+    a[i].width == b[i].width and a[i].forest.has_past_of(b[i].forest, turn)
   }
 }

@@ -16,14 +16,11 @@ pub type Cells {
   forest: Forest,
   pub readonly writes: List<Size?>,
   pub readonly counts: Counts,
-  committed_counts: Counts,
-  rings: Rings,  // These only follow the joins that have been committed.
+  rings: Rings,
 }
   claim is_sound(@forest.roots(), @writes, @counts)
-  claim is_sound(@forest.committed_roots(), @writes, @committed_counts)
-  claim @rings.labels() == @forest.committed_roots()
+  claim @rings.labels() == @forest.roots()
   claim is_nearly_balanced(@forest.roots(), @forest.skews(), @writes)
-  claim is_nearly_balanced(@forest.committed_roots(), @forest.committed_skews(), @writes)
 
 // The number of groups, and of those that have no value.
 pub data Counts { groups: Size, free: Size }
@@ -32,7 +29,7 @@ pub data Counts { groups: Size, free: Size }
 pub data Conflict { a: Int, b: Int }
 
 pub fn Cells.new(size: Size) -> Cells {
-  claim result.roots() == range_list(0, size) and result.is_committed()
+  claim result.roots() == range_list(0, size) and result.is_before(0)
   claim every write in result.writes { write is none }
 
   counts = Counts { groups: size, free: size }
@@ -40,7 +37,6 @@ pub fn Cells.new(size: Size) -> Cells {
     forest: Forest.new(size),
     writes: List.filled_by(size, _ => none),
     counts,
-    committed_counts: counts,
     rings: Rings.new(size),
   }
 }
@@ -64,33 +60,31 @@ pub fn Cells.write_shown_at(self, position: Int) -> Size? {
 
 pub fn Cells.group(self, position: Int) -> List<Int> {
   require 0 <= position < @size()
-  claim result == group_of(@committed_roots(), position)
+  claim result == group_of(@roots(), position)
 
   @rings.members(position)
 }
 
-// Gives a write's value to a group that has none. A write can't be rolled back, so every join has
-// to have been committed.
+// Gives a write's value to a group that has none.
 pub fn Cells.write(edit self, root: Int, turn: Size) {
   require 0 <= root < @size()
-  proved require @is_committed() and is_free_root(@roots(), @writes, root)
-  claim @roots() == old @roots() and @is_committed()
+  proved require @is_before(turn) and is_free_root(@roots(), @writes, root)
+  claim @roots() == old @roots() and @is_before(turn + 1)
   claim @writes == (old @writes).with_item_at(root, some(turn))
 
   proof root_is_counted(@roots(), @writes, root)
   @writes[root] = turn
   @counts.free -= 1
-  @committed_counts = @counts
   proof write_is_counted(@roots(), old @writes, @writes, root)
 }
 
-// Puts two positions in one group.
+// Puts two positions in one group, at the turn that follows the log.
 pub fn Cells.join<T: Owned + Equal>(edit self, first: Int, second: Int, log: [Declaration<T>])
     fails Conflict {
   require 0 <= first < @size(), 0 <= second < @size()
   spec before = old @roots()
 
-  claim @writes == old @writes and @committed_roots() == old @committed_roots()
+  claim @writes == old @writes
   claim keeps_values(before, @roots(), @writes, log)
   claim Forest.root.calls.size == 2
   claim if fails Conflict { a, b } {
@@ -122,13 +116,14 @@ pub fn Cells.join<T: Owned + Equal>(edit self, first: Int, second: Int, log: [De
   // A position's group gets a value only once, so ignoring the sizes then lengthens its path to the
   // root by at most one link in all.
   if a_is_free == b_is_free {
-    @forest.join(a, b)
+    @forest.join(a, b, log.size)
   } else if a_is_free {
-    @forest.attach(a, b)
+    @forest.attach(a, b, log.size)
   } else {
-    @forest.attach(b, a)
+    @forest.attach(b, a, log.size)
   }
 
+  @rings.merge(first, second)
   @counts.groups -= 1
   if a_is_free or b_is_free { @counts.free -= 1 }
   proof join_stays_balanced((old self).forest, @forest, @writes, a, b)
@@ -148,7 +143,7 @@ pub fn Cells.join_stretches<T: Owned + Equal>(
   require 0 <= first <= 2 * @size() - length, 0 <= second <= 2 * @size() - length
   spec before = old @roots()
 
-  claim @writes == old @writes and @committed_roots() == old @committed_roots()
+  claim @writes == old @writes
   claim is_merged(@roots(), before) and keeps_values(before, @roots(), @writes, log)
   claim Forest.root.calls.size <= 2 * max(length, 0)
   claim if fails Conflict { a, b } {
@@ -175,36 +170,30 @@ pub fn Cells.join_stretches<T: Owned + Equal>(
   }
 }
 
-// Keeps the joins that were made since the last commit.
-pub fn Cells.commit(edit self) {
-  claim @roots() == old @roots() and @is_committed() and @writes == old @writes
+// Takes back the joins that were made at a turn, which has to be the newest.
+pub fn Cells.roll_back(edit self, turn: Size) {
+  claim @roots() == (old self).roots_before(turn) and @writes == old @writes
 
-  for index in 0..@forest.new_join_count() {
-    invariant @rings.labels() == @forest.roots_after(index)
-
-    (child, parent) = @forest.new_join(index)
-    @rings.merge(child, parent)
+  for _ in 0..@forest.journal.size {
+    if not @forest.has_join_since(turn) { break }
+    child = @forest.undo_join()
+    @rings.undo_merge()
+    @counts.groups += 1
+    if @writes[child] is none { @counts.free += 1 }
   }
-
-  @forest.commit()
-  @committed_counts = @counts
-}
-
-// Takes back the joins that were made since the last commit.
-pub fn Cells.roll_back(edit self) {
-  claim @roots() == old @committed_roots() and @is_committed() and @writes == old @writes
-
-  @forest.roll_back()
-  @counts = @committed_counts
 }
 
 // The claims are written in terms of these definitions, which are never compiled.
 
 pub spec fn Cells.roots(self) -> [Int] { @forest.roots() }
 
-pub spec fn Cells.committed_roots(self) -> [Int] { @forest.committed_roots() }
+pub spec fn Cells.roots_before(self, turn: Int) -> [Int] { @forest.roots_before(turn) }
 
-pub spec fn Cells.is_committed(self) -> Bool { @forest.is_committed() }
+// Every join and every write was made before this turn.
+pub spec fn Cells.is_before(self, turn: Int) -> Bool {
+  @forest.is_before(turn)
+    and every write in @writes { write is none or (write is some(made) and made < turn) }
+}
 
 // Groups have only been joined, so none has split, and no position has become a root.
 pub spec fn is_merged(after: [Int], before: [Int]) -> Bool {

@@ -32,6 +32,17 @@ test "rolling back takes an implied value away again" {
   var cells = Cells.new(2)
   log = cells.write_all([(0, 7)])
   cells.join(0, 1, log)
-  cells.roll_back()
+  cells.roll_back(1)
   expect cells.write_shown_at(0) == 0 and cells.write_shown_at(1) is none and cells.counts.free == 1
+}
+
+test "rolling back splits a group as it was joined, and keeps the joins of earlier turns" {
+  var cells = Cells.new(5)
+  cells.join(0, 1, List<Declaration<Int>>())
+  log = cells.write_all([(3, 7), (4, 7)])
+  for position in 2..5 { cells.join(1, position, log) }
+  expect cells.group(0) == [0, 1, 2, 3, 4] and cells.counts == Counts { groups: 1, free: 0 }
+  cells.roll_back(2)
+  expect [1, 2, 3, 4].map(position => cells.group(position)) == [[0, 1], [2], [3], [4]]
+  expect cells.counts == Counts { groups: 4, free: 2 }
 }

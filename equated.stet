@@ -24,7 +24,7 @@ pub type EquatedArray<T: Owned + Equal> {
   log: List<Declaration<T>>,
   last_number: Int,
 }
-  claim @cells.is_committed() and @blocks.agrees_with(@cells.roots())
+  claim @cells.is_before(@log.size) and @blocks.agrees_with(@cells.roots())
 
 // A tie or a write that was accepted, with its `number` and its `statement`.
 pub type Declaration<T: Owned> = declarations.Declaration<T>

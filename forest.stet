@@ -1,4 +1,4 @@
-// Disjoint sets of the numbers 0..size, kept as trees, whose latest joins can be taken back.
+// Disjoint sets of the numbers 0..size, kept as trees, whose joins can be taken back, newest first.
 //
 // Paths aren't compressed. So a lookup only reads, and a join is undone by restoring two links.
 // Putting the smaller tree under the larger is what keeps the paths short.
@@ -10,22 +10,22 @@ import ./logarithm { log2, log2_grows }
 // That makes a new forest all zeros, which takes no real memory until it's written to.
 pub type Forest {
   links: List<Int>,
-  journal: List<Join>,
+  pub readonly journal: List<Join>,
   shape: ProofOnly<Shape>,
-  committed_shape: ProofOnly<Shape>,
   // The shape before each join in the journal, and then the present one.
   history: ProofOnly<List<Shape>>,
 }
   claim @shape.links == @links and is_valid(@shape)
-  claim @committed_shape.links.size == @links.size and is_valid(@committed_shape)
-  claim @history.first() == @committed_shape and @history.last() == @shape
+  claim @history.first() == separate(@links.size) and @history.last() == @shape
   claim @history.size == @journal.size + 1 and records(@journal, @history)
+  claim is_in_order(@journal)
 
-// A join that hasn't been committed. The child was a root then, and had this link.
-type Join { child: Int, link: Int }
+// The child was a root until this join, and had this link. The turn is that of the declaration
+// that made the join.
+pub data Join { child: Int, link: Int, turn: Size }
 
 pub fn Forest.new(size: Size) -> Forest {
-  claim result.roots() == range_list(0, size) and result.is_committed()
+  claim result.roots() == range_list(0, size) and result.journal.is_empty()
   claim result.is_balanced() and join_count(result.roots()) == 0
 
   spec shape = separate(size)
@@ -33,7 +33,6 @@ pub fn Forest.new(size: Size) -> Forest {
     links: List.filled(size, 0),
     journal: [],
     shape: proof_only(shape),
-    committed_shape: proof_only(shape),
     history: proof_only([shape]),
   }
 }
@@ -72,14 +71,14 @@ fn Forest.parent(self, node: Int) -> Int {
 pub fn Forest.has_root(self, node: Int) -> Bool { 0 <= node < @links.size and @links[node] <= 0 }
 
 // Joins the trees of two different roots, with the smaller under the larger.
-pub fn Forest.join(edit self, a: Int, b: Int) {
+pub fn Forest.join(edit self, a: Int, b: Int, turn: Size) {
   require @has_root(a), @has_root(b), a != b
+  proved require @is_before(turn + 1)
   claim is_attached(old @roots(), @roots(), a, b) or is_attached(old @roots(), @roots(), b, a)
   claim @skews() == old @skews() and join_count(@roots()) == join_count(old @roots()) + 1
-  claim @committed_roots() == old @committed_roots()
-    and @committed_skews() == old @committed_skews()
+  claim @grew_from(old self, turn) and @journal.size == old @journal.size + 1
 
-  if @links[a] > @links[b] { @attach(a, b) } else { @attach(b, a) }
+  if @links[a] > @links[b] { @attach(a, b, turn) } else { @attach(b, a, turn) }
 
   // Either root may have gone under the other.
   proof {
@@ -89,70 +88,57 @@ pub fn Forest.join(edit self, a: Int, b: Int) {
 }
 
 // Puts one root under another, whatever their sizes.
-pub fn Forest.attach(edit self, child: Int, parent: Int) {
+pub fn Forest.attach(edit self, child: Int, parent: Int, turn: Size) {
   require @has_root(child), @has_root(parent), child != parent
+  proved require @is_before(turn + 1)
   claim is_attached(old @roots(), @roots(), child, parent)
   claim @skews_only(old self, child)
   claim if (old @links)[child] >= (old @links)[parent] { @skews() == old @skews() }
-  claim @committed_roots() == old @committed_roots()
-    and @committed_skews() == old @committed_skews()
+  claim @grew_from(old self, turn) and @journal.size == old @journal.size + 1
 
   link = @links[child]
   proof attached_is_valid(@shape, child, parent)
-  proof join_is_recorded(@journal, @history, Join { child, link }, parent)
-  @journal.push(Join { child, link })
+  proof join_is_recorded(@journal, @history, Join { child, link, turn }, parent)
+  @journal.push(Join { child, link, turn })
   @links[parent] += link - 1
   @links[child] = parent + 1
   @shape = proof_only(attached(@shape, child, parent))
   @history = proof_only(@history + [@shape])
 }
 
-// Returns the number of joins that were made since the last commit.
-pub fn Forest.new_join_count(self) -> Size {
-  claim @roots_after(0) == @committed_roots() and @roots_after(result) == @roots()
+// Returns whether the newest join was made at this turn or a later one.
+pub fn Forest.has_join_since(self, turn: Size) -> Bool {
+  claim result == not @is_before(turn)
 
-  @journal.size
+  @journal.last() is some(join) and join.turn >= turn
 }
 
-// Returns the two former roots of one of those joins, with the child first.
-pub fn Forest.new_join(self, index: Int) -> (Int, Int) {
-  require 0 <= index < @journal.size
-  spec before = @roots_after(index)
+// Takes back the newest join, and returns the node that's a root again.
+pub fn Forest.undo_join(edit self) -> Int {
+  spec join = (old @journal)[old @journal.size - 1]
+  proved require not @journal.is_empty()
+  claim result == join.child and @journal.size == old @journal.size - 1
+  claim (old self).grew_from(self, join.turn)
 
-  claim is_root(before, result.0) and is_root(before, result.1) and result.0 != result.1
-  claim is_attached(before, @roots_after(index + 1), result.0, result.1)
-
-  proof recorded_join(@journal, @history, index)
-  child = @journal[index].child
-  (child, @links[child] - 1)
+  proof recorded_join(@journal, @history, @journal.size - 1)
+  Join { child, link, .. } = @journal.pop() else never
+  parent = @links[child] - 1
+  @links[parent] -= link - 1
+  @links[child] = link
+  @history = proof_only(@history[..@history.size - 1])
+  @shape = proof_only(@history[@history.size - 1])
+  child
 }
 
-// Keeps the joins that were made since the last commit.
-pub fn Forest.commit(edit self) {
-  claim @roots() == old @roots() and @skews() == old @skews() and @is_committed()
+// Takes back the joins that were made at this turn or a later one.
+pub fn Forest.roll_back(edit self, turn: Size) {
+  claim @roots() == (old self).roots_before(turn) and @is_before(turn)
+  claim @has_past_of(old self, turn)
 
-  @journal.clear()
-  @committed_shape = @shape
-  @history = proof_only([@shape])
-}
-
-// Takes back the joins that were made since the last commit.
-pub fn Forest.roll_back(edit self) {
-  claim @roots() == old @committed_roots()
-    and @skews() == old @committed_skews()
-    and @is_committed()
-
-  while @journal.pop() is some(join) {
-    invariant @journal.is_prefix_of(old @journal) and @links == @history[@journal.size].links
-
-    proof recorded_join(old @journal, @history, @journal.size)
-    parent = @links[join.child] - 1
-    @links[parent] -= join.link - 1
-    @links[join.child] = join.link
+  for _ in 0..@journal.size {
+    if not @has_join_since(turn) { break }
+    _ = @undo_join()
   }
-
-  @shape = @committed_shape
-  @history = proof_only([@shape])
 }
 
 // The claims are written in terms of these definitions, which are never compiled.
@@ -160,18 +146,19 @@ pub fn Forest.roll_back(edit self) {
 // The root of each node.
 pub spec fn Forest.roots(self) -> [Int] { @shape.roots }
 
-pub spec fn Forest.committed_roots(self) -> [Int] { @committed_shape.roots }
+// The roots as they were after some of the joins.
+pub spec fn Forest.roots_after(self, count: Int) -> [Int] { @shape_after(count).roots }
 
-// The roots as they were after some of the joins since the last commit.
-pub spec fn Forest.roots_after(self, count: Int) -> [Int] {
-  (@history.get(count) else @shape).roots
-}
+// The roots as they were when a turn began.
+pub spec fn Forest.roots_before(self, turn: Int) -> [Int] { @roots_after(@joins_before(turn)) }
 
 // For each node, how often its tree was put under a smaller one. Each time may add a link to its
 // path.
 pub spec fn Forest.skews(self) -> [Int] { @shape.skews }
 
-pub spec fn Forest.committed_skews(self) -> [Int] { @committed_shape.skews }
+pub spec fn Forest.skews_before(self, turn: Int) -> [Int] {
+  @shape_after(@joins_before(turn)).skews
+}
 
 // The nodes that had this root have at most one more skew, and the others have none more.
 pub spec fn Forest.skews_only(self, before: Forest, root: Int) -> Bool {
@@ -181,10 +168,30 @@ pub spec fn Forest.skews_only(self, before: Forest, root: Int) -> Bool {
 }
 
 pub spec fn Forest.is_balanced(self) -> Bool {
-  (every skew in @skews() { skew == 0 }) and every skew in @committed_skews() { skew == 0 }
+  every shape in @history {
+    every skew in shape.skews { skew == 0 }
+  }
 }
 
-pub spec fn Forest.is_committed(self) -> Bool { @committed_shape == @shape and @journal.is_empty() }
+// Every join was made before this turn.
+pub spec fn Forest.is_before(self, turn: Int) -> Bool {
+  every join in @journal { join.turn < turn }
+}
+
+// This forest is the earlier one, with any joins that were added to it at one turn.
+pub spec fn Forest.grew_from(self, earlier: Forest, turn: Int) -> Bool {
+  earlier.journal.is_prefix_of(@journal)
+    and earlier.history.is_prefix_of(@history)
+    and every i in earlier.journal.size..@journal.size { @journal[i].turn == turn }
+}
+
+// The two forests were the same when this turn began, and when each earlier one did.
+pub spec fn Forest.has_past_of(self, other: Forest, turn: Int) -> Bool {
+  every past in 0..=turn {
+    @roots_before(past) == other.roots_before(past)
+      and @skews_before(past) == other.skews_before(past)
+  }
+}
 
 pub spec fn is_root(roots: [Int], node: Int) -> Bool {
   0 <= node < roots.size and roots[node] == node
@@ -208,6 +215,18 @@ pub spec fn is_attached(before: [Int], after: [Int], child: Int, parent: Int) ->
 
 // The links, where they lead from each node, and in how many steps.
 spec data Shape { links: List<Int>, roots: List<Int>, depths: List<Int>, skews: List<Int> }
+
+spec fn Forest.shape_after(self, count: Int) -> Shape { @history.get(count) else @shape }
+
+spec fn Forest.joins_before(self, turn: Int) -> Int {
+  @journal.find_where(join => join.turn >= turn) else @journal.size
+}
+
+spec fn is_in_order(journal: [Join]) -> Bool {
+  every j in 0..journal.size {
+    every i in 0..j { journal[i].turn <= journal[j].turn }
+  }
+}
 
 spec fn Shape.tree_size(self, root: Int) -> Int { @roots.count_of(root) }
 

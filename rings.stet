@@ -5,14 +5,23 @@ part proofs/rings
 import ./chains { group_is_listed, group_of }
 import ./forest { is_attached }
 
-pub type Rings { next: List<Int>, layout: ProofOnly<Layout> }
+pub type Rings {
+  next: List<Int>,
+  // The two members that each merge was given, oldest first.
+  pub readonly merges: List<(Int, Int)>,
+  layout: ProofOnly<Layout>,
+}
   claim @layout.labels.size == @next.size and describes(@layout, @next)
 
 // Starts with each number in a ring of its own.
 pub fn Rings.new(size: Size) -> Rings {
   claim result.labels() == range_list(0, size)
 
-  Rings { next: List.filled_by(size, member => member), layout: proof_only(separate(size)) }
+  Rings {
+    next: List.filled_by(size, member => member),
+    merges: [],
+    layout: proof_only(separate(size)),
+  }
 }
 
 // Makes one ring of two. The members have to be in different rings, or this would split theirs.
@@ -23,7 +32,16 @@ pub fn Rings.merge(edit self, a: Int, b: Int) {
 
   proof merged_is_described(@layout, @next, a, b)
   @next.swap(a, b)
+  @merges.push((a, b))
   @layout = proof_only(merged(@layout, a, b))
+}
+
+// Takes back the newest merge.
+pub fn Rings.undo_merge(edit self) {
+  proved require not @merges.is_empty()
+
+  (a, b) = @merges.pop() else never
+  @next.swap(a, b)
 }
 
 // Returns the members of a ring, in ascending order.
