@@ -46,6 +46,7 @@ pub fn Blocks.tie<T: Owned + Equal>(
   second: Int,
   length: Int,
   log: [Declaration<T>],
+  is_checked: Bool,
 ) fails Conflict {
   require 0 <= first <= 2 * cells.size() - length, 0 <= second <= 2 * cells.size() - length
   proved require cells.is_before(log.size) and @agrees_with(cells.roots())
@@ -58,7 +59,7 @@ pub fn Blocks.tie<T: Owned + Equal>(
       and cells.disagree(before, log, a, b)
   } else {
     is_merged(cells.roots(), before)
-      and keeps_values(before, cells.roots(), cells.writes, log)
+      and (not is_checked or keeps_values(before, cells.roots(), cells.writes, log))
       and honors(cells.roots(), first, second, length)
       and is_implied(before, first, second, length, cells.roots())
   }
@@ -71,7 +72,15 @@ pub fn Blocks.tie<T: Owned + Equal>(
 
   depth = @make_levels(cells, length)
   spec made = @levels
-  tie_through(edit @levels[..depth], edit cells, first, second, length, log) catch conflict {
+  tie_through(
+    edit @levels[..depth],
+    edit cells,
+    first,
+    second,
+    length,
+    log,
+    is_checked,
+  ) catch conflict {
     @roll_back(edit cells, log.size)
     proof same_joins(made, @levels)
     fail conflict
@@ -124,6 +133,7 @@ fn tie_through<T: Owned + Equal>(
   second: Int,
   length: Int,
   log: [Declaration<T>],
+  is_checked: Bool,
 ) fails Conflict {
   require 0 <= first <= 2 * cells.size() - length, 0 <= second <= 2 * cells.size() - length
   require levels.size <= max_levels
@@ -140,7 +150,7 @@ fn tie_through<T: Owned + Equal>(
     connects(before, first, second, length, a, b) and cells.disagree(before, log, a, b)
   } else {
     is_merged(cells.roots(), before)
-      and keeps_values(before, cells.roots(), cells.writes, log)
+      and (not is_checked or keeps_values(before, cells.roots(), cells.writes, log))
       and honors(cells.roots(), first, second, length)
       and is_implied(before, first, second, length, cells.roots())
       and all_agree(levels, cells.roots())
@@ -158,7 +168,9 @@ fn tie_through<T: Owned + Equal>(
     Forest.root.calls.size <= 3 * length - 3
   }
 
-  if levels.is_empty() { return cells.join_stretches(first, second, length, log) }
+  if levels.is_empty() {
+    return cells.join_stretches(first, second, length, log, is_checked)
+  }
 
   top = levels.size - 1
   width = levels[top].width
@@ -173,7 +185,7 @@ fn tie_through<T: Owned + Equal>(
 
     // So far nothing is tied that the tie doesn't imply.
     invariant is_merged(cells.roots(), before)
-      and keeps_values(before, cells.roots(), cells.writes, log)
+      and (not is_checked or keeps_values(before, cells.roots(), cells.writes, log))
       and is_implied(before, first, second, length, cells.roots())
 
     // There are at most `growth` passes, and each keeps within both limits on lookups.
@@ -191,7 +203,15 @@ fn tie_through<T: Owned + Equal>(
     proof pass_fits(passes, width, covered)
     proof part_is_implied(before, first, second, length, start, offset, width)
     if a != b {
-      tie_through(edit levels[..top], edit cells, first + offset, second + offset, width, log)
+      tie_through(
+        edit levels[..top],
+        edit cells,
+        first + offset,
+        second + offset,
+        width,
+        log,
+        is_checked,
+      )
       proof still_agrees(blocks, width, start, cells.roots())
       levels[top].forest.join(a, b, log.size)
       proof joined_blocks_agree(

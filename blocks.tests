@@ -2,7 +2,7 @@
 // callers can't do that, since they have to prove that the blocks agree with the cells.
 fn Blocks.visits(edit self, first: Int, second: Int, length: Int) -> Int {
   var cells = Cells.new(4000)
-  @tie(edit cells, first, second, length, List<Declaration<Int>>())
+  @tie(edit cells, first, second, length, List<Declaration<Int>>(), is_checked: true)
   4000 - cells.counts.free
 }
 

@@ -78,14 +78,31 @@ pub fn Cells.write(edit self, root: Int, turn: Size) {
   proof write_is_counted(@roots(), old @writes, @writes, root)
 }
 
-// Puts two positions in one group, at the turn that follows the log.
-pub fn Cells.join<T: Owned + Equal>(edit self, first: Int, second: Int, log: [Declaration<T>])
-    fails Conflict {
+// Takes back the write that was made at a turn, which has to be the newest. If the position already
+// had a value then, there's nothing to take back.
+pub fn Cells.erase(edit self, position: Int, turn: Size) {
+  require 0 <= position < @size()
+
+  root = @root(position)
+  if @writes[root] != turn { return }
+  @writes[root] = none
+  @counts.free += 1
+}
+
+// Puts two positions in one group, at the turn that follows the log. Their values are only compared
+// if the join is checked.
+pub fn Cells.join<T: Owned + Equal>(
+  edit self,
+  first: Int,
+  second: Int,
+  log: [Declaration<T>],
+  is_checked: Bool,
+) fails Conflict {
   require 0 <= first < @size(), 0 <= second < @size()
   spec before = old @roots()
 
   claim @writes == old @writes
-  claim keeps_values(before, @roots(), @writes, log)
+  claim if is_checked { keeps_values(before, @roots(), @writes, log) } else { succeeds }
   claim Forest.root.calls.size == 2
   claim if fails Conflict { a, b } {
     @roots() == before
@@ -105,7 +122,7 @@ pub fn Cells.join<T: Owned + Equal>(edit self, first: Int, second: Int, log: [De
   proof root_is_counted(@roots(), @writes, b)
   a_is_free = @writes[a] is none
   b_is_free = @writes[b] is none
-  if @writes[a] is some(x) and @writes[b] is some(y) {
+  if is_checked and @writes[a] is some(x) and @writes[b] is some(y) {
     if value_at(log, x) is some(one)
         and value_at(log, y) is some(other)
         and not are_equal(one, other) {
@@ -139,12 +156,14 @@ pub fn Cells.join_stretches<T: Owned + Equal>(
   second: Int,
   length: Int,
   log: [Declaration<T>],
+  is_checked: Bool,
 ) fails Conflict {
   require 0 <= first <= 2 * @size() - length, 0 <= second <= 2 * @size() - length
   spec before = old @roots()
 
   claim @writes == old @writes
-  claim is_merged(@roots(), before) and keeps_values(before, @roots(), @writes, log)
+  claim is_merged(@roots(), before)
+  claim if is_checked { keeps_values(before, @roots(), @writes, log) } else { succeeds }
   claim Forest.root.calls.size <= 2 * max(length, 0)
   claim if fails Conflict { a, b } {
     connects(before, first, second, length, a, b) and @disagree(before, log, a, b)
@@ -154,7 +173,7 @@ pub fn Cells.join_stretches<T: Owned + Equal>(
 
   for offset in 0..length {
     invariant is_merged(@roots(), before) and honors(@roots(), first, second, offset)
-    invariant keeps_values(before, @roots(), @writes, log)
+    invariant if is_checked { keeps_values(before, @roots(), @writes, log) }
     invariant Forest.root.calls.size <= 2 * offset
     invariant is_implied(before, first, second, length, @roots())
 
@@ -166,7 +185,7 @@ pub fn Cells.join_stretches<T: Owned + Equal>(
       }
     }
 
-    @join(p, q, log)
+    @join(p, q, log, is_checked)
   }
 }
 

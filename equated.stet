@@ -52,6 +52,13 @@ Refusal is Shown {
   }
 }
 
+// Why a withdrawal was refused: this is the first number given that no standing declaration has.
+pub data NotStanding { number: Int }
+
+NotStanding is Shown {
+  fn text(self) -> Text { "no standing declaration has the number {@number}" }
+}
+
 // Makes an array with no ties and no values.
 pub fn EquatedArray.new(size: Size) -> EquatedArray<T> {
   claim result.grouping() == range_list(0, size)
@@ -154,6 +161,7 @@ pub fn EquatedArray.groups(self) -> List<List<Int>> {
 }
 
 // Returns the number of the latest tie or write that was accepted, or 0 if there hasn't been one.
+// Withdrawing that declaration doesn't change this.
 pub fn EquatedArray.last_number(self) -> Int { @last_number }
 
 // Returns the declarations that stand, in the order they were made.
@@ -180,17 +188,7 @@ pub fn EquatedArray.set(edit self, position: Int, take value: T) fails Refusal {
   claim Forest.parent.calls.size <= log2(old @size()) + 1
   claim Forest.root.calls.size <= 1 and @block_joins() == old @block_joins()
 
-  if not (0 <= position < @size()) { fail :out_of_range }
-  root = @cells.root(position)
-  if @cells.writes[root] is some(turn) {
-    if value_at(@log, turn) is some(known) and not are_equal(known, value) {
-      fail :already_known(position)
-    }
-  } else {
-    @cells.write(root, @log.size)
-  }
-
-  @record(:set(position, value))
+  @declare(:set(position, value))
 }
 
 // Declares that the stretch that starts at `second` repeats the one that starts at `first`. They
@@ -213,10 +211,7 @@ pub fn EquatedArray.tie(edit self, first: Int, second: Int, length: Int) fails R
     Forest.root.calls.size <= 6 * max(length, 0) and @block_joins() == old @block_joins()
   }
 
-  if not (@has_stretch(first, length) and @has_stretch(second, length)) { fail :out_of_range }
-  proof places_match(tie, @size(), second)
-  @tie_places(first, second, length)
-  @record(:tie(first, second, length))
+  @declare(:tie(first, second, length))
 }
 
 // Declares that the stretch that starts at `second` mirrors the one that starts at `first`. Each is
@@ -240,32 +235,92 @@ pub fn EquatedArray.tie_reversed(edit self, first: Int, second: Int, length: Int
     Forest.root.calls.size <= 6 * max(length, 0) and @block_joins() == old @block_joins()
   }
 
-  if not (@has_stretch(first, length) and @has_stretch(second, length)) { fail :out_of_range }
-  start = mirror.reversed_start(second, length, @size())
-  proof places_match(tie, @size(), start)
-  @tie_places(first, start, length)
-  @record(:tie_reversed(first, second, length))
+  @declare(:tie_reversed(first, second, length))
 }
 
-fn EquatedArray.has_stretch(self, start: Int, length: Int) -> Bool {
-  start >= 0 and length >= 0 and start <= @size() - length
-}
-
-fn EquatedArray.tie_places(edit self, first: Int, second: Int, length: Int) fails Refusal {
-  require 0 <= first <= 2 * @size() - length, 0 <= second <= 2 * @size() - length
-
-  @blocks.tie(edit @cells, first, second, length, @log) catch conflict {
-    fail :conflict(conflict.a, conflict.b)
+// Withdraws the declarations that have these numbers. The array is then as if only the others had
+// been made. It takes about as long as making every declaration since the oldest of these again.
+pub fn EquatedArray.withdraw(edit self, numbers: [Int]) fails NotStanding {
+  var oldest = @log.size
+  for number in numbers {
+    oldest = min(oldest, @turn_of(number) else fail NotStanding { number })
   }
 
-  proof values_are_kept(old self, self)
+  withdrawn = Set.of(numbers)
+  var later = List<Declaration<T>>()
+  for _ in oldest..@log.size { later.push(@undo_newest()) }
+
+  // These were accepted along with more, so they can't conflict now. Not comparing their values
+  // again means that they all stay, even if the user's `==` is inconsistent.
+  for _ in 0..later.size {
+    declaration = later.pop() else never
+    if not withdrawn.has(declaration.number) {
+      @apply(declaration, is_checked: false) catch _ { never }
+    }
+  }
 }
 
-fn EquatedArray.record(edit self, take statement: Statement<T>) {
+fn EquatedArray.turn_of(self, number: Int) -> Size? {
+  turn = @log.partition_point(declaration => declaration.number < number)
+  if @log.get(turn)?.number == number { turn } else { none }
+}
+
+fn EquatedArray.declare(edit self, take statement: Statement<T>) fails Refusal {
   // It would take centuries of calls to reach the largest Int. The numbers would then stop there,
   // since a tie or a write mustn't panic, or be refused without a conflict.
-  @last_number = @last_number.saturating_add(1)
-  @log.push(Declaration { number: @last_number, statement })
+  @apply(Declaration { number: @last_number.saturating_add(1), statement }, is_checked: true)
+}
+
+// Gives a declaration the next turn. If it isn't checked, no values are compared.
+fn EquatedArray.apply(edit self, take declaration: Declaration<T>, is_checked: Bool) fails Refusal {
+  if declaration.statement is :set(position, value) {
+    if not (0 <= position < @size()) { fail :out_of_range }
+    root = @cells.root(position)
+    if @cells.writes[root] is some(turn) {
+      if is_checked and value_at(@log, turn) is some(known) and not are_equal(known, value) {
+        fail :already_known(position)
+      }
+    } else {
+      @cells.write(root, @log.size)
+    }
+  } else {
+    (first, second, length) = places(declaration.statement, @size()) else fail :out_of_range
+    @blocks.tie(edit @cells, first, second, length, @log, is_checked) catch conflict {
+      fail :conflict(conflict.a, conflict.b)
+    }
+  }
+
+  @last_number = max(@last_number, declaration.number)
+  @log.push(declaration)
+}
+
+fn EquatedArray.undo_newest(edit self) -> Declaration<T> {
+  proved require not @log.is_empty()
+
+  declaration = @log.pop() else never
+  if declaration.statement is :set(position, _) {
+    if not (0 <= position < @size()) { never }
+    @cells.erase(position, @log.size)
+  } else {
+    @blocks.roll_back(edit @cells, @log.size)
+  }
+
+  declaration
+}
+
+// Returns the places where a tie's stretches start, and their length, if they're inside the array.
+fn places<T: Owned>(statement: Statement<T>, size: Size) -> (Int, Int, Int)? {
+  :tie(first, second, length) | :tie_reversed(first, second, length) = statement else return none
+  if not (has_stretch(size, first, length) and has_stretch(size, second, length)) { return none }
+  (
+    first,
+    if statement is :tie(_, _, _) { second } else { mirror.reversed_start(second, length, size) },
+    length,
+  )
+}
+
+fn has_stretch(size: Size, start: Int, length: Int) -> Bool {
+  start >= 0 and length >= 0 and start <= size - length
 }
 
 // The claims are written in terms of these definitions, which are never compiled.

@@ -121,6 +121,7 @@ test "a refusal explains itself" {
   expect "{Refusal.conflict(2, 5)}" == "it would tie positions 2 and 5, which hold different values"
   expect "{Refusal.already_known(1)}" == "position 1 already has a different value"
   expect "{Refusal.out_of_range}" == "the stretch or position isn't inside the array"
+  expect "{NotStanding { number: 7 }}" == "no standing declaration has the number 7"
 }
 
 test "values are compared by ==, so NaNs conflict and the two zeros don't" {
@@ -176,3 +177,57 @@ fn is_held_and_listed<T: Owned + Equal>(take value: T, expected: T) -> Bool {
 }
 
 expect is_held_and_listed<Text>("red", "red")
+
+fn standing<T: Owned + Equal>(array: EquatedArray<T>) -> List<Int> {
+  array.declarations().map(declaration => declaration.number)
+}
+
+test "a withdrawal is all or nothing, and no number is reused" {
+  var array = EquatedArray<Int>.new(4)
+  array.tie(0, 2, 2)
+  array.set(0, 9)
+  expect array.withdraw([1, 7, 0]) fails NotStanding { number: 7 }
+  expect array.value(2) == 9
+  array.withdraw([])
+  array.withdraw([2, 2])
+  expect array.free_choices() == 2
+  expect array.withdraw([2]) fails NotStanding { number: 2 }
+  array.set(2, 8)
+  expect array.last_number() == 3
+  expect array.declarations() == [
+    Declaration { number: 1, statement: :tie(0, 2, 2) },
+    Declaration { number: 3, statement: :set(2, 8) },
+  ]
+}
+
+test "a group shows the zero that's left when the other is withdrawn" {
+  var array = EquatedArray<F64>.new(1)
+  array.set(0, 0.0)
+  array.set(0, -0.0)
+  array.withdraw([1])
+  expect array.value(0) is some(zero) and zero.bits() == (-0.0).bits()
+}
+
+type Rough { level: u8 }
+
+Rough is Equal {
+  fn equals(self, other: Rough) -> Bool { Int(@level) - other.level is -1..=1 }
+}
+
+test "with an == that means close enough, a withdrawal still takes just what it names" {
+  var array = EquatedArray<Rough>.new(2)
+  array.set(0, Rough { level: 6 })
+  array.set(0, Rough { level: 5 })
+  array.set(each(0, 1), Rough { level: 7 })
+  array.tie(0, 1, 1)
+  array.withdraw([1])
+  expect standing(array) == [2, 3, 4] and array.are_tied(0, 1) and array.free_choices() == 0
+}
+
+test "running out of numbers doesn't stop a tie or a write" {
+  var array = array_of("..")
+  array.last_number = Int.max_value() - 1
+  array.set(0, 'a')
+  array.tie(0, 1, 1)
+  expect shown(array) == "aa" and array.last_number() == Int.max_value()
+}

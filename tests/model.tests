@@ -1,12 +1,19 @@
-// Compares the package with a plain model that was written from SPEC.md, and shares no code with
-// it.
-import equated { EquatedArray }
+// Compares the package with a plain model that was written from SPEC.md and NOTES.md, and shares no
+// code with it.
+import equated { EquatedArray, NotStanding, Statement }
 import random
 
-// The declarations that were accepted. Everything else is worked out from them when it's needed.
-type Model { size: Size, pairs: List<(Int, Int)> = [], writes: List<(Int, Int)> = [] }
+// The declarations that stand. Everything else is worked out from them when it's needed.
+type Model {
+  size: Size,
+  pairs: List<(Int, Int)> = [],
+  writes: List<(Int, Int)> = [],
+  standing: List<(Int, Call)> = [],
+  last_number: Int = 0,
+}
 
 type Call = tie(Int, Int, Int) | tie_reversed(Int, Int, Int) | set(Int, Int)
+type Action = declare(Call) | withdraw(List<Int>)
 type Outcome = accepted | out_of_range | conflict
 
 // Labels each position with the lowest one that a chain of pairs leads to.
@@ -63,8 +70,31 @@ fn Model.apply(edit self, call: Call) -> Outcome {
   }
 
   if next.group_values() is none { return :conflict }
+  next.last_number += 1
+  next.standing.push((next.last_number, call))
   self = next
   :accepted
+}
+
+// Starts again with the other declarations, or returns the first number that isn't standing.
+fn Model.withdraw(edit self, numbers: [Int]) -> Int? {
+  for number in numbers {
+    if not @standing.any(each => each.0 == number) { return number }
+  }
+
+  standing = @standing.filter(each => not numbers.has(each.0))
+  var next = Model { size: @size }
+  for (_, call) in standing { expect next.apply(call) == :accepted }
+  self = Model { ..next, standing, last_number: @last_number }
+  none
+}
+
+fn call_of(statement: Statement<Int>) -> Call {
+  match statement {
+    :tie(a, b, length) => :tie(a, b, length)
+    :tie_reversed(a, b, length) => :tie_reversed(a, b, length)
+    :set(position, value) => :set(position, value)
+  }
 }
 
 fn apply(edit array: EquatedArray<Int>, call: Call) -> Outcome {
@@ -114,6 +144,24 @@ fn compare(size: Size, calls: [Call]) {
   var backward = EquatedArray<Int>.new(size)
   for call in reverse accepted { expect apply(edit backward, call) == :accepted }
   expect_same(backward, model)
+}
+
+// Makes a call or a withdrawal on both.
+fn act(edit array: EquatedArray<Int>, edit model: Model, action: Action) {
+  match action {
+    :declare(call) => expect apply(edit array, call) == model.apply(call)
+    :withdraw(numbers) => {
+      if model.withdraw(numbers) is some(missing) {
+        expect array.withdraw(numbers) fails NotStanding(refusal) and refusal.number == missing
+      } else {
+        array.withdraw(numbers)
+      }
+    }
+  }
+
+  expect_same(array, model)
+  expect array.last_number() == model.last_number
+  expect array.declarations().map(each => (each.number, call_of(each.statement))) == model.standing
 }
 
 fn every_tie(size: Size) -> List<Call> {
@@ -171,6 +219,30 @@ test "long overlapping ties agree with the model" {
   var rng = random.new(each(0..20))
   size = each(8, 9, 63, 64, 65, 200, 513, 1100)
   compare(size, random_calls(edit rng, size, 25))
+}
+
+// Picks the newest declaration, or up to three of any age, which may repeat or be gone already.
+fn random_numbers(edit rng: random.Rng, model: Model) -> List<Int> {
+  if rng.below(2) == 0 and model.standing.last() is some((newest, _)) { return [newest] }
+  List.filled_by(rng.below(4), _ => {
+    if rng.below(8) > 0 and rng.choice(model.standing) is some((number, _)) {
+      number
+    } else {
+      rng.below(model.last_number + 2)
+    }
+  })
+}
+
+test "withdrawals among ties of any length agree with the model" {
+  var rng = random.new(each(0..12))
+  size = each(1, 5, 9, 20, 65, 200, 600)
+  var array = EquatedArray<Int>.new(size), model = Model { size }
+  for call in random_calls(edit rng, size, 30) {
+    act(edit array, edit model, :declare(call))
+    if rng.below(3) == 0 {
+      act(edit array, edit model, :withdraw(random_numbers(edit rng, model)))
+    }
+  }
 }
 
 // The law about order is only proved for integers, so floats are compared with those.
@@ -232,4 +304,26 @@ test "floats act as integers do, in either order" (calls: List<FloatCall>) {
   var backward = EquatedArray<F64>.new(6)
   for call in reverse accepted { expect is_accepted(edit backward, call) }
   expect_alike(backward, integers)
+}
+
+fn bits(array: EquatedArray<F64>) -> List<u64?> {
+  array.values().map(value => value.map(x => x.bits()))
+}
+
+test "after a withdrawal, floats are bit for bit those of a new array" (
+  steps: List<(FloatCall, Bool)>,
+) {
+  var array = EquatedArray<F64>.new(6), fresh = EquatedArray<F64>.new(6), numbers = List<Int>()
+  for (call, is_kept) in steps {
+    if not is_accepted(edit array, call) { continue }
+    if is_kept { expect is_accepted(edit fresh, call) } else { numbers.push(array.last_number()) }
+  }
+
+  array.withdraw(numbers)
+  expect bits(array) == bits(fresh) and array.groups() == fresh.groups()
+  for (call, _) in steps {
+    expect is_accepted(edit array, call) == is_accepted(edit fresh, call)
+  }
+
+  expect bits(array) == bits(fresh) and array.free_choices() == fresh.free_choices()
 }
