@@ -8,6 +8,7 @@ import ./declarations {
 import ./forest { Forest, is_attached, is_root }
 import ./logarithm { log2 }
 import ./mirror { position_at }
+import ./paths { Hop, path, shortened }
 import ./rings { Rings }
 
 // A group's root has the turn of the write whose value it shows. A root that has a write is never
@@ -16,7 +17,7 @@ pub type Cells {
   forest: Forest,
   pub readonly writes: List<Size?>,
   pub readonly counts: Counts,
-  rings: Rings,
+  rings: Rings,  // Their merges are the pairs of positions that the forest's joins were made for.
 }
   claim is_sound(@forest.roots(), @writes, @counts)
   claim @rings.labels() == @forest.roots()
@@ -63,6 +64,11 @@ pub fn Cells.group(self, position: Int) -> List<Int> {
   claim result == group_of(@roots(), position)
 
   @rings.members(position)
+}
+
+// Returns a chain between two tied positions, in which no two hops in a row have the same turn.
+pub fn Cells.chain(self, from: Int, to: Int) -> List<Hop> {
+  shortened(path(@forest, @rings.merges, from, to))
 }
 
 // Gives a write's value to a group that has none.
@@ -140,7 +146,7 @@ pub fn Cells.join<T: Owned + Equal>(
     @forest.attach(b, a, log.size)
   }
 
-  @rings.merge(first, second)
+  if @forest.has_root(b) { @rings.merge(first, second) } else { @rings.merge(second, first) }
   @counts.groups -= 1
   if a_is_free or b_is_free { @counts.free -= 1 }
   proof join_stays_balanced((old self).forest, @forest, @writes, a, b)

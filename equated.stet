@@ -59,6 +59,17 @@ NotStanding is Shown {
   fn text(self) -> Text { "no standing declaration has the number {@number}" }
 }
 
+// One link of a chain. The tie connects these two positions by itself, perhaps through its own
+// overlap. Each step starts where the last one ended, no position is visited twice, and no two
+// steps in a row cite the same tie.
+pub data Step { from: Int, to: Int, tie: Cited }
+
+// A standing tie, by its number, or the tie that you asked about.
+pub type Cited = standing(Int) | proposed
+
+// The number of the write whose value a position shows, and a chain from that write's position.
+pub data Source { write: Int, chain: List<Step> }
+
 // Makes an array with no ties and no values.
 pub fn EquatedArray.new(size: Size) -> EquatedArray<T> {
   claim result.grouping() == range_list(0, size)
@@ -167,6 +178,22 @@ pub fn EquatedArray.last_number(self) -> Int { @last_number }
 // Returns the declarations that stand, in the order they were made.
 pub fn EquatedArray.declarations(self) -> [Declaration<T>] { @log }
 
+// Returns a chain of standing ties from a to b, or none if they aren't tied.
+pub fn EquatedArray.why_tied(self, a: Int, b: Int) -> List<Step>? {
+  require 0 <= a < @size(), 0 <= b < @size()
+
+  if @are_tied(a, b) { steps(@cells, @log, a, b) } else { none }
+}
+
+// Returns where a position's value comes from, or none if it has no value. This also explains why a
+// write to that position is refused.
+pub fn EquatedArray.why_value(self, position: Int) -> Source? {
+  require 0 <= position < @size()
+
+  (write, start) = @write_at(try @cells.write_shown_at(position))
+  Source { write, chain: steps(@cells, @log, start, position) }
+}
+
 // Fills a position, and so every position that's tied to it, now or later.
 pub fn EquatedArray.set(edit self, position: Int, take value: T) fails Refusal {
   claim (fails :out_of_range) == not (0 <= position < @size())
@@ -258,6 +285,18 @@ pub fn EquatedArray.withdraw(edit self, numbers: [Int]) fails NotStanding {
       @apply(declaration, is_checked: false) catch _ { never }
     }
   }
+}
+
+// Returns the number and the position of the write that was made at a turn.
+fn EquatedArray.write_at(self, turn: Size) -> (Int, Int) {
+  declaration = @log.get(turn) else never
+  :set(position, _) = declaration.statement else never
+  (declaration.number, position)
+}
+
+fn steps<T: Owned>(cells: Cells, log: [Declaration<T>], from: Int, to: Int) -> List<Step> {
+  cells.chain(from, to)
+    .map(hop => Step { from: hop.from, to: hop.to, tie: :standing(log[hop.turn].number) })
 }
 
 fn EquatedArray.turn_of(self, number: Int) -> Size? {

@@ -1,3 +1,6 @@
+import sim
+import tasks
+
 // Shows an array of letters, with a dot for each unknown one.
 fn shown(array: EquatedArray<Char>) -> Text {
   array.values().map(value => "{value else '.'}").join("")
@@ -230,4 +233,70 @@ test "running out of numbers doesn't stop a tie or a write" {
   array.set(0, 'a')
   array.tie(0, 1, 1)
   expect shown(array) == "aa" and array.last_number() == Int.max_value()
+}
+
+fn step(from: Int, to: Int, number: Int) -> Step { Step { from, to, tie: :standing(number) } }
+
+test "a value is traced to its write, and corrected by withdrawing that" {
+  var array = array_of(".......")
+  array.tie_reversed(0, 0, 7)
+  array.tie(0, 4, 3)
+  array.set(1, 'b')
+  array.withdraw([2])
+  expect array.groups() == [[0, 6], [1, 5], [2, 4], [3]] and array.free_choices() == 3
+  expect array.value(5) == 'b' and array.why_value(5) == Source { write: 3, chain: [step(1, 5, 1)] }
+  expect array.why_value(1) == Source { write: 3, chain: [] }
+  expect array.set(5, 'x') fails :already_known(5)
+  array.withdraw([3])
+  expect array.free_choices() == 4 and array.why_value(5) is none
+  array.set(5, 'x')
+  expect array.last_number() == 4 and array.value(1) == 'x'
+}
+
+test "declarations that added nothing take over from those that are withdrawn" {
+  var array = EquatedArray<Int>.new(200)
+  array.tie(0, 100, 100)
+  array.tie(10, 110, 80)
+  array.set(20, 7)
+  array.set(120, 7)
+  array.withdraw([1, 3])
+  expect array.group_count() == 120 and array.free_choices() == 119 and array.value(20) == 7
+  expect array.why_value(20) == Source { write: 4, chain: [step(120, 20, 2)] }
+  expect array.why_tied(5, 105) is none
+  array.tie(0, 100, 100)
+  expect array.last_number() == 5 and array.group_count() == 100
+  array.withdraw([5])
+  expect array.group_count() == 120
+  array.tie(0, 100, 100)
+  expect array.last_number() == 6 and array.group_count() == 100
+}
+
+test "a tie that connects two positions through its own overlap is one step" {
+  var array = EquatedArray<Int>.new(1_000_000)
+  array.tie(0, 1, 999_999)
+  array.set(0, 5)
+  expect array.value(999_999) == 5
+  expect array.why_value(999_999) == Source { write: 2, chain: [step(0, 999_999, 1)] }
+  array.withdraw([1])
+  expect array.value(0) == 5 and array.values().count(value => value is not none) == 1
+  expect array.free_choices() == 999_999
+}
+
+test "a chain runs from the first position to the second, and is empty if they're the same" {
+  var array = array_of("......")
+  array.tie(0, 1, 1)
+  array.tie_reversed(1, 4, 2)
+  expect array.why_tied(0, 5) is some(chain) and chain == [step(0, 1, 1), step(1, 5, 2)]
+  expect array.why_tied(5, 0) is some(back) and back == [step(5, 1, 2), step(1, 0, 1)]
+  position = each(0, 3)
+  expect array.why_tied(position, position) is some(empty) and empty.is_empty()
+}
+
+test "asking about a position outside the array panics" {
+  array = array_of("a.")
+  outside = each(-1, 2)
+  sim.allow_panics(3)
+  expect tasks.isolated(() => array.why_tied(outside, 0)) fails tasks.StopReport(_)
+  expect tasks.isolated(() => array.why_tied(0, outside)) fails tasks.StopReport(_)
+  expect tasks.isolated(() => array.why_value(outside)) fails tasks.StopReport(_)
 }

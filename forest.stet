@@ -141,6 +141,28 @@ pub fn Forest.roll_back(edit self, turn: Size) {
   }
 }
 
+// Returns, for each node, the index in the journal of the join that put it under another. A root
+// gets the journal's size.
+pub fn Forest.join_of_each_node(self) -> List<Int> {
+  var joined_at = List.filled(@links.size, @journal.size)
+  for index, join in @journal { joined_at[join.child] = index }
+  joined_at
+}
+
+// Returns the index of the join that first put two nodes in one tree, and whether `a` was on the
+// child's side of it. The joins get newer on the way to a root, so it climbs the older link first.
+pub fn Forest.meeting(self, joined_at: [Int], a: Int, b: Int) -> (Int, Bool) {
+  var x = a, y = b
+  for _ in 0..@journal.size {
+    is_x_older = joined_at[x] < joined_at[y]
+    index = min(joined_at[x], joined_at[y])
+    if is_x_older { x = @parent(x) } else { y = @parent(y) }
+    if x == y { return (index, is_x_older) }
+  }
+
+  never
+}
+
 // The claims are written in terms of these definitions, which are never compiled.
 
 // The root of each node.

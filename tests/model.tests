@@ -1,6 +1,6 @@
 // Compares the package with a plain model that was written from SPEC.md and NOTES.md, and shares no
 // code with it.
-import equated { EquatedArray, NotStanding, Statement }
+import equated { EquatedArray, NotStanding, Statement, Step }
 import random
 
 // The declarations that stand. Everything else is worked out from them when it's needed.
@@ -221,6 +221,40 @@ test "long overlapping ties agree with the model" {
   compare(size, random_calls(edit rng, size, 25))
 }
 
+fn Model.call(self, number: Int) -> Call {
+  (@standing.first_where(each => each.0 == number) else panic("{number} isn't standing")).1
+}
+
+// Checks all that NOTES.md and README.md ask of a chain.
+fn Model.expect_chain(self, chain: [Step], from: Int, to: Int) {
+  var visited: List<Int> = [from]
+  for index, step in chain {
+    expect step.from == visited[index] and not visited.has(step.to)
+    expect index == 0 or step.tie != chain[index - 1].tie
+    :standing(number) = step.tie else panic("no tie was proposed")
+    var alone = Model { size: @size }
+    expect alone.apply(@call(number)) == :accepted
+    labels = alone.labels()
+    expect labels[step.from] == labels[step.to]
+    visited.push(step.to)
+  }
+
+  expect visited.last() == to
+}
+
+fn expect_reasons(array: EquatedArray<Int>, model: Model, a: Int, b: Int) {
+  labels = model.labels()
+  expect (array.why_tied(a, b) is not none) == (labels[a] == labels[b])
+  if array.why_tied(a, b) is some(chain) { model.expect_chain(chain, a, b) }
+
+  expect (array.why_value(a) is none) == (array.value(a) is none)
+  if array.why_value(a) is some(source) {
+    :set(position, value) = model.call(source.write) else panic("a tie was cited as a write")
+    expect array.value(a) == value
+    model.expect_chain(source.chain, position, a)
+  }
+}
+
 // Picks the newest declaration, or up to three of any age, which may repeat or be gone already.
 fn random_numbers(edit rng: random.Rng, model: Model) -> List<Int> {
   if rng.below(2) == 0 and model.standing.last() is some((newest, _)) { return [newest] }
@@ -233,7 +267,7 @@ fn random_numbers(edit rng: random.Rng, model: Model) -> List<Int> {
   })
 }
 
-test "withdrawals among ties of any length agree with the model" {
+test "withdrawals and reasons among ties of any length agree with the model" {
   var rng = random.new(each(0..12))
   size = each(1, 5, 9, 20, 65, 200, 600)
   var array = EquatedArray<Int>.new(size), model = Model { size }
@@ -242,6 +276,10 @@ test "withdrawals among ties of any length agree with the model" {
     if rng.below(3) == 0 {
       act(edit array, edit model, :withdraw(random_numbers(edit rng, model)))
     }
+
+    a = rng.below(size)
+    expect_reasons(array, model, a, rng.below(size))
+    expect_reasons(array, model, a, try rng.choice(array.group(a)))
   }
 }
 
