@@ -70,6 +70,13 @@ pub type Cited = standing(Int) | proposed
 // The number of the write whose value a position shows, and a chain from that write's position.
 pub data Source { write: Int, chain: List<Step> }
 
+// How declaring a tie would turn out.
+pub type Verdict = accepted | out_of_range | conflict(Clash)
+
+// The numbers of two writes of different values, and a chain from the earlier one's position to the
+// later one's.
+pub data Clash { earlier: Int, later: Int, chain: List<Step> }
+
 // Makes an array with no ties and no values.
 pub fn EquatedArray.new(size: Size) -> EquatedArray<T> {
   claim result.grouping() == range_list(0, size)
@@ -194,6 +201,17 @@ pub fn EquatedArray.why_value(self, position: Int) -> Source? {
   Source { write, chain: steps(@cells, @log, start, position) }
 }
 
+// Returns how `tie` would turn out, and why, without declaring it. It's tried on a copy, so this
+// takes time in proportion to the array's size.
+pub fn EquatedArray.why_refused(self, first: Int, second: Int, length: Int) -> Verdict {
+  @verdict(:tie(first, second, length))
+}
+
+// The same, for `tie_reversed`.
+pub fn EquatedArray.why_refused_reversed(self, first: Int, second: Int, length: Int) -> Verdict {
+  @verdict(:tie_reversed(first, second, length))
+}
+
 // Fills a position, and so every position that's tied to it, now or later.
 pub fn EquatedArray.set(edit self, position: Int, take value: T) fails Refusal {
   claim (fails :out_of_range) == not (0 <= position < @size())
@@ -287,6 +305,22 @@ pub fn EquatedArray.withdraw(edit self, numbers: [Int]) fails NotStanding {
   }
 }
 
+fn EquatedArray.verdict(self, tie: Statement<T>) -> Verdict {
+  (first, second, length) = places(tie, @size()) else return :out_of_range
+  var trial = copy @cells
+  trial.join_stretches(first, second, length, @log, is_checked: true) catch conflict {
+    // Making the tie regardless connects the two writes.
+    trial.join_stretches(first, second, length, @log, is_checked: false) catch _ { never }
+    one = @cells.write_shown_at(conflict.a) else never
+    other = @cells.write_shown_at(conflict.b) else never
+    (earlier, from) = @write_at(min(one, other))
+    (later, to) = @write_at(max(one, other))
+    return :conflict(Clash { earlier, later, chain: steps(trial, @log, from, to) })
+  }
+
+  :accepted
+}
+
 // Returns the number and the position of the write that was made at a turn.
 fn EquatedArray.write_at(self, turn: Size) -> (Int, Int) {
   declaration = @log.get(turn) else never
@@ -294,9 +328,17 @@ fn EquatedArray.write_at(self, turn: Size) -> (Int, Int) {
   (declaration.number, position)
 }
 
+// The turn that follows the log is the proposed tie's.
 fn steps<T: Owned>(cells: Cells, log: [Declaration<T>], from: Int, to: Int) -> List<Step> {
-  cells.chain(from, to)
-    .map(hop => Step { from: hop.from, to: hop.to, tie: :standing(log[hop.turn].number) })
+  cells.chain(from, to).map(hop => Step {
+    from: hop.from,
+    to: hop.to,
+    tie: if log.get(hop.turn) is some(declaration) {
+      :standing(declaration.number)
+    } else {
+      :proposed
+    },
+  })
 }
 
 fn EquatedArray.turn_of(self, number: Int) -> Size? {

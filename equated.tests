@@ -100,6 +100,8 @@ test "a stretch outside the array is refused" {
   (first, second) = each((0, start), (start, 0))
   expect array.tie(first, second, length) fails :out_of_range
   expect array.tie_reversed(first, second, length) fails :out_of_range
+  expect array.why_refused(first, second, length) == :out_of_range
+  expect array.why_refused_reversed(first, second, length) == :out_of_range
   expect shown(array) == "a..." and array.free_choices() == 3
 }
 
@@ -133,6 +135,7 @@ test "values are compared by ==, so NaNs conflict and the two zeros don't" {
   array.tie(0, 1, 1)
   expect array.value(0) == 0.0 and array.value(1) == 0.0
   expect array.tie(2, 3, 1) fails :conflict(2, 3)
+  expect array.why_refused(2, 3, 1) is :conflict(Clash { earlier: 3, later: 4, .. })
 }
 
 test "a copy can be changed without touching the original" {
@@ -299,4 +302,46 @@ test "asking about a position outside the array panics" {
   expect tasks.isolated(() => array.why_tied(outside, 0)) fails tasks.StopReport(_)
   expect tasks.isolated(() => array.why_tied(0, outside)) fails tasks.StopReport(_)
   expect tasks.isolated(() => array.why_value(outside)) fails tasks.StopReport(_)
+}
+
+fn proposed(from: Int, to: Int) -> Step { Step { from, to, tie: :proposed } }
+
+test "a refused tie is traced to a wrong guess, and accepted once that's withdrawn" {
+  var array = EquatedArray<Char>.new(20)
+  array.set(0, 'a')
+  array.set(19, 'b')
+  array.tie(0, 5, 1)
+  array.tie(19, 10, 1)
+  expect array.tie(5, 10, 1) fails :conflict(_, _)
+  expect array.why_refused(5, 10, 1) == :conflict(Clash {
+    earlier: 1,
+    later: 2,
+    chain: [step(0, 5, 3), proposed(5, 10), step(10, 19, 4)],
+  })
+
+  array.withdraw([4])
+  array.tie(5, 10, 1)
+  expect array.last_number() == 5 and array.value(10) == 'a' and array.value(19) == 'b'
+  expect array.group_count() == 18 and array.free_choices() == 16
+  expect standing(array) == [1, 2, 3, 5]
+}
+
+test "asking about a tie doesn't declare it" {
+  var array = EquatedArray<Int>.new(6)
+  array.set(5, 2)
+  array.set(0, 1)
+  array.tie(3, 2, 1)
+  expect array.why_refused(0, 3, 3) == :conflict(Clash {
+    earlier: 1,
+    later: 2,
+    chain: [proposed(5, 2), step(2, 3, 3), proposed(3, 0)],
+  })
+
+  expect array.why_refused_reversed(0, 0, 6)
+    == :conflict(Clash { earlier: 1, later: 2, chain: [proposed(5, 0)] })
+  expect array.why_refused(0, 3, 2) == :accepted
+  expect array.why_refused(0, 3, 4) == :out_of_range
+  expect array.group_count() == 5 and array.free_choices() == 3
+  array.tie(0, 0, 0)
+  expect array.last_number() == 4
 }

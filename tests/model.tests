@@ -226,14 +226,18 @@ fn Model.call(self, number: Int) -> Call {
 }
 
 // Checks all that NOTES.md and README.md ask of a chain.
-fn Model.expect_chain(self, chain: [Step], from: Int, to: Int) {
+fn Model.expect_chain(self, chain: [Step], from: Int, to: Int, proposed: Call? = none) {
   var visited: List<Int> = [from]
   for index, step in chain {
     expect step.from == visited[index] and not visited.has(step.to)
     expect index == 0 or step.tie != chain[index - 1].tie
-    :standing(number) = step.tie else panic("no tie was proposed")
+    tie = match step.tie {
+      :standing(number) => @call(number)
+      :proposed => proposed else panic("no tie was proposed")
+    }
+
     var alone = Model { size: @size }
-    expect alone.apply(@call(number)) == :accepted
+    expect alone.apply(tie) == :accepted
     labels = alone.labels()
     expect labels[step.from] == labels[step.to]
     visited.push(step.to)
@@ -255,6 +259,27 @@ fn expect_reasons(array: EquatedArray<Int>, model: Model, a: Int, b: Int) {
   }
 }
 
+fn expect_verdict(array: EquatedArray<Int>, model: Model, call: Call) {
+  verdict = match call {
+    :tie(a, b, length) => array.why_refused(a, b, length)
+    :tie_reversed(a, b, length) => array.why_refused_reversed(a, b, length)
+    :set(_, _) => return
+  }
+
+  var trial = copy model
+  outcome = trial.apply(call)
+  match verdict {
+    :accepted => expect outcome == :accepted
+    :out_of_range => expect outcome == :out_of_range
+    :conflict(clash) => {
+      :set(from, one) = model.call(clash.earlier) else panic("a tie was cited as a write")
+      :set(to, other) = model.call(clash.later) else panic("a tie was cited as a write")
+      expect outcome == :conflict and clash.earlier < clash.later and one != other
+      model.expect_chain(clash.chain, from, to, call)
+    }
+  }
+}
+
 // Picks the newest declaration, or up to three of any age, which may repeat or be gone already.
 fn random_numbers(edit rng: random.Rng, model: Model) -> List<Int> {
   if rng.below(2) == 0 and model.standing.last() is some((newest, _)) { return [newest] }
@@ -272,6 +297,7 @@ test "withdrawals and reasons among ties of any length agree with the model" {
   size = each(1, 5, 9, 20, 65, 200, 600)
   var array = EquatedArray<Int>.new(size), model = Model { size }
   for call in random_calls(edit rng, size, 30) {
+    expect_verdict(array, model, call)
     act(edit array, edit model, :declare(call))
     if rng.below(3) == 0 {
       act(edit array, edit model, :withdraw(random_numbers(edit rng, model)))
@@ -279,6 +305,40 @@ test "withdrawals and reasons among ties of any length agree with the model" {
 
     a = rng.below(size)
     expect_reasons(array, model, a, rng.below(size))
+    expect_reasons(array, model, a, try rng.choice(array.group(a)))
+  }
+}
+
+test "every reason for a tie on five cells, after any other, agrees with the model" {
+  ties = every_tie(5)
+  for first in ties {
+    var array = EquatedArray<Int>.new(5), model = Model { size: 5 }
+    for call in [Call.set(3, 2), Call.set(0, 1), first] {
+      act(edit array, edit model, :declare(call))
+    }
+
+    for second in ties { expect_verdict(array, model, second) }
+  }
+}
+
+// Many short ties make deep trees, and chains of many steps.
+test "long chains of short ties agree with the model" {
+  var rng = random.new(each(0..10))
+  var array = EquatedArray<Int>.new(60), model = Model { size: 60 }
+  for _ in 0..80 {
+    (a, b, length) = (rng.below(60), rng.below(60), 1 + rng.below(2))
+    call: Call = match rng.below(12) {
+      0 => :set(a, rng.below(3))
+      1..=4 => :tie_reversed(a, b, length)
+      else => :tie(a, b, length)
+    }
+
+    expect_verdict(array, model, call)
+    act(edit array, edit model, :declare(call))
+    if rng.below(8) == 0 {
+      act(edit array, edit model, :withdraw(random_numbers(edit rng, model)))
+    }
+
     expect_reasons(array, model, a, try rng.choice(array.group(a)))
   }
 }
