@@ -7,10 +7,13 @@
 // than it has blocks, so all the accepted ties together go down from it only that many times.
 part proofs/blocks
 
-import ./cells { Cells, Conflict, is_merged, keeps_values }
+import ./cells {
+  Cells, Conflict, are_logged, block_is_part, is_merged, keeps_values, part_is_seen, tie_begins,
+  turn_is_undone, values_are_still_kept, values_stay,
+}
 import ./chains { connects, honors, honors_at, includes, is_implied }
 import ./declarations { Declaration }
-import ./forest { Forest, is_attached, join_count }
+import ./forest { Forest, is_attached, join_count, past_is_kept }
 import ./logarithm { log2 }
 
 // Blocks are 8, 64, 512... cells wide. Using every power of two was slower on a million cells, and
@@ -31,7 +34,7 @@ pub type Blocks { levels: List<Level> }
   claim widens(@levels)
 
 pub fn Blocks.new() -> Blocks {
-  claim every roots: List<Int> { result.agrees_with(roots) }
+  claim every forest: Forest { result.agrees_with(forest, 0) }
 
   Blocks { levels: [] }
 }
@@ -49,10 +52,21 @@ pub fn Blocks.tie<T: Owned + Equal>(
   is_checked: Bool,
 ) fails Conflict {
   require 0 <= first <= 2 * cells.size() - length, 0 <= second <= 2 * cells.size() - length
-  proved require cells.is_before(log.size) and @agrees_with(cells.roots())
+  proved require cells.is_before(log.size) and are_logged(cells.writes, log)
+  proved require @agrees_with(cells.forest, log.size)
   spec before = (old cells).roots()
 
-  claim @agrees_with(cells.roots()) and cells.writes == old cells.writes
+  claim cells.writes == old cells.writes and (is_checked or succeeds)
+  claim if succeeds {
+    @agrees_with(cells.forest, log.size + 1)
+      and cells.is_within(log.size)
+      and cells.adds_part_of(old cells, log.size, first, second, length)
+  } else {
+    @agrees_with(cells.forest, log.size)
+      and cells.is_before(log.size)
+      and cells.grew_from(old cells, log.size)
+  }
+
   claim if fails Conflict { a, b } {
     cells.roots() == before
       and connects(before, first, second, length, a, b)
@@ -70,7 +84,7 @@ pub fn Blocks.tie<T: Owned + Equal>(
     Forest.root.calls.size <= 6 * max(length, 0) and @joins() == old @joins()
   }
 
-  depth = @make_levels(cells, length)
+  depth = @make_levels(cells, length, proof_only(log.size))
   spec made = @levels
   tie_through(
     edit @levels[..depth],
@@ -81,29 +95,42 @@ pub fn Blocks.tie<T: Owned + Equal>(
     log,
     is_checked,
   ) catch conflict {
+    spec (tried, joined) = (cells, @levels)
+    proof part_is_seen(cells, old cells, log.size, first, second, length)
+    proof all_grew(joined, made, depth, log.size)
+    proof past_still_agrees(made, (old cells).forest, joined, cells.forest, log.size)
     @roll_back(edit cells, log.size)
-    proof same_joins(made, @levels)
+    proof turn_is_undone(old cells, tried, cells, log.size)
+    proof levels_are_restored(made, joined, @levels, log.size)
     fail conflict
   }
 
+  proof part_is_seen(cells, old cells, log.size, first, second, length)
+  proof all_grew(@levels, made, depth, log.size)
+  proof past_still_agrees(made, (old cells).forest, @levels, cells.forest, log.size)
   proof still_agree(made, before, cells.roots())
+  proof turn_ends(self, cells.forest, log.size)
   proof joins_are_split(made, depth)
   proof joins_are_split(@levels, depth)
 }
 
 // Takes back the tie that was made at a turn, which has to be the newest.
 pub fn Blocks.roll_back(edit self, edit cells: Cells, turn: Size) {
-  claim cells.roots() == (old cells).roots_before(turn) and cells.writes == old cells.writes
+  proved require @agreed_until(cells.forest, turn) and cells.forest.is_before(turn + 1)
+  claim @agrees_with(cells.forest, turn) and have_grown(old @levels, @levels, turn)
+  claim (old cells).grew_from(cells, turn) and cells.forest.is_before(turn)
 
   for edit level in @levels { level.forest.roll_back(turn) }
   cells.roll_back(turn)
+  proof past_still_agrees(old @levels, (old cells).forest, @levels, cells.forest, turn)
+  proof past_is_present(@levels, cells.forest, turn)
 }
 
 // Makes any missing level whose blocks fit in this length, and returns how many levels do fit.
-fn Blocks.make_levels(edit self, cells: Cells, length: Int) -> Size {
+fn Blocks.make_levels(edit self, cells: Cells, length: Int, turn: ProofOnly<Int>) -> Size {
   require length <= 2 * cells.size()
-  proved require @agrees_with(cells.roots())
-  claim @agrees_with(cells.roots())
+  proved require @agrees_with(cells.forest, turn)
+  claim @agrees_with(cells.forest, turn)
   claim @joins() == old @joins()
   claim result <= max_levels and length < width_after(@levels, result)
   claim result <= @levels.size and (result == 0 or @levels[result - 1].width <= length)
@@ -112,10 +139,13 @@ fn Blocks.make_levels(edit self, cells: Cells, length: Int) -> Size {
   while width <= length {
     invariant 0 <= depth <= @levels.size and width == width_after(@levels, depth)
     invariant depth <= max_levels and width == growth << (3 * depth)
+    invariant @agrees_with(cells.forest, turn)
     decreases length - width
 
     if depth == @levels.size {
-      @levels.push(Level { width, forest: Forest.new(2 * cells.size()) })
+      level = Level { width, forest: Forest.new(2 * cells.size()) }
+      proof new_level_agrees(@levels, level, cells.forest, turn)
+      @levels.push(level)
     }
 
     depth += 1
@@ -139,13 +169,14 @@ fn tie_through<T: Owned + Equal>(
   require levels.size <= max_levels
   proved require widens(levels) and (levels.is_empty() or levels[levels.size - 1].width <= length)
   proved require length <= width_after(levels, levels.size)
-  proved require all_agree(levels, cells.roots())
+  proved require all_agree(levels, cells.roots()) and are_before(levels, log.size + 1)
+  proved require cells.is_within(log.size) and are_logged(cells.writes, log)
   spec before = (old cells).roots()
   decreases levels.size
 
-  claim cells.writes == old cells.writes
-    and cells.roots_before(log.size) == (old cells).roots_before(log.size)
-  claim have_same_past(levels, old levels, log.size)
+  claim cells.writes == old cells.writes and cells.is_within(log.size) and (is_checked or succeeds)
+  claim cells.adds_part_of(old cells, log.size, first, second, length)
+  claim have_grown(levels, old levels, log.size) and are_before(levels, log.size + 1)
   claim if fails Conflict { a, b } {
     connects(before, first, second, length, a, b) and cells.disagree(before, log, a, b)
   } else {
@@ -177,8 +208,13 @@ fn tie_through<T: Owned + Equal>(
   var done = 0
   spec var passes = 0
   spec var covered = 0
+  proof values_stay(before, cells.writes, log)
+  proof tie_begins(cells, log.size, first, second, length)
   while done < length {
-    invariant have_same_past(levels, old levels, log.size) and all_agree(levels, cells.roots())
+    invariant have_grown(levels, old levels, log.size) and are_before(levels, log.size + 1)
+    invariant all_agree(levels, cells.roots())
+    invariant cells.writes == old cells.writes and cells.is_within(log.size)
+    invariant cells.adds_part_of(old cells, log.size, first, second, length)
 
     // The first `done` cells are tied.
     invariant 0 <= done <= length and honors(cells.roots(), first, second, done)
@@ -203,6 +239,7 @@ fn tie_through<T: Owned + Equal>(
     proof pass_fits(passes, width, covered)
     proof part_is_implied(before, first, second, length, start, offset, width)
     if a != b {
+      proof block_is_part(old cells, cells, log.size, first, second, length, offset, width)
       tie_through(
         edit levels[..top],
         edit cells,
@@ -212,6 +249,10 @@ fn tie_through<T: Owned + Equal>(
         log,
         is_checked,
       )
+      proof if is_checked {
+        values_are_still_kept(before, start, cells.roots(), cells.writes, log)
+      }
+
       proof still_agrees(blocks, width, start, cells.roots())
       levels[top].forest.join(a, b, log.size)
       proof joined_blocks_agree(
@@ -236,16 +277,26 @@ fn tie_through<T: Owned + Equal>(
 
 // The claims are written in terms of these definitions, which are never compiled.
 
-// Every level says only what's true of the cells that have these roots.
-pub spec fn Blocks.agrees_with(self, roots: [Int]) -> Bool {
-  3 * @levels.size <= log2(roots.size) + 1 and all_agree(@levels, roots)
+// Every level says only what's true of the cells that have this forest, as a turn begins.
+pub spec fn Blocks.agrees_with(self, cells: Forest, turn: Int) -> Bool {
+  @agreed_until(cells, turn) and are_before(@levels, turn) and all_agree(@levels, cells.roots())
+}
+
+// That was so when this turn began, and when each earlier one did. No later one has begun.
+pub spec fn Blocks.agreed_until(self, cells: Forest, turn: Int) -> Bool {
+  3 * @levels.size <= log2(cells.roots().size) + 1
+    and are_before(@levels, turn + 1)
+    and all_agreed(@levels, cells, turn)
 }
 
 // The number of times that two trees of blocks have been joined, on all the levels.
 pub spec fn Blocks.joins(self) -> Int { total_joins(@levels) }
 
-pub proof fn joins_are_few(blocks: Blocks, roots: [Int]) {
-  require blocks.agrees_with(roots)
+pub proof fn joins_are_few(blocks: Blocks, cells: Forest, turn: Int) {
+  spec roots = cells.roots()
+
+  require blocks.agrees_with(cells, turn)
+
   claim 0 <= 3 * blocks.joins() <= 2 * roots.size * (log2(roots.size) + 1)
 
   prove 0 <= blocks.joins() <= blocks.levels.size * (2 * roots.size)
@@ -273,8 +324,22 @@ spec fn width_after(levels: [Level], depth: Int) -> Int {
   growth * (levels.get(depth - 1)?.width else 1)
 }
 
-spec fn have_same_past(a: [Level], b: [Level], turn: Int) -> Bool {
-  a.size == b.size and every i in 0..a.size {
-    a[i].width == b[i].width and a[i].forest.has_past_of(b[i].forest, turn)
+spec fn all_agreed(levels: [Level], cells: Forest, turn: Int) -> Bool {
+  opaque
+
+  every past in 0..=turn {
+    every level in levels {
+      agrees(level.forest.roots_before(past), level.width, cells.roots_before(past))
+    }
+  }
+}
+
+spec fn are_before(levels: [Level], turn: Int) -> Bool {
+  every level in levels { level.forest.is_before(turn) }
+}
+
+spec fn have_grown(levels: [Level], earlier: [Level], turn: Int) -> Bool {
+  levels.size == earlier.size and every i in 0..levels.size {
+    levels[i].width == earlier[i].width and levels[i].forest.grew_from(earlier[i].forest, turn)
   }
 }

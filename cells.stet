@@ -1,27 +1,28 @@
 // The array's positions, one by one: which group each is in, and what each group holds.
 part proofs/cells
 
-import ./chains { connects, group_of, honors, honors_at, includes, is_implied }
+import ./chains { connects, connects_alone, group_of, honors, honors_at, includes, is_implied }
 import ./declarations {
-  Declaration, are_alike, are_equal, has_consistent_equality, value_at, written,
+  Declaration, are_alike, are_equal, has_consistent_equality, likeness_spreads, value_at, written,
 }
-import ./forest { Forest, is_attached, is_root }
+import ./forest { Forest, is_attached, is_root, join_attaches, past_is_kept, trees_grow }
 import ./logarithm { log2 }
 import ./mirror { position_at }
-import ./paths { Hop, path, shortened }
+import ./paths { Hop, Joined, is_implied_by, is_path, joins_of, path, shortened, spans }
 import ./rings { Rings }
 
 // A group's root has the turn of the write whose value it shows. A root that has a write is never
 // put under one that has none, so no join moves a write, and rolling back doesn't restore any.
 pub type Cells {
-  forest: Forest,
+  pub readonly forest: Forest,
   pub readonly writes: List<Size?>,
   pub readonly counts: Counts,
   rings: Rings,  // Their merges are the pairs of positions that the forest's joins were made for.
 }
   claim is_sound(@forest.roots(), @writes, @counts)
-  claim @rings.labels() == @forest.roots()
+  claim @rings.labels() == @forest.roots() and are_in_step(@rings, @forest)
   claim is_nearly_balanced(@forest.roots(), @forest.skews(), @writes)
+  claim has_settled_past(@forest, @writes)
 
 // The number of groups, and of those that have no value.
 pub data Counts { groups: Size, free: Size }
@@ -68,31 +69,50 @@ pub fn Cells.group(self, position: Int) -> List<Int> {
 
 // Returns a chain between two tied positions, in which no two hops in a row have the same turn.
 pub fn Cells.chain(self, from: Int, to: Int) -> List<Hop> {
-  shortened(path(@forest, @rings.merges, from, to))
+  proved require @has_together(from, to)
+  claim is_path(result, from, to) and every hop in result { is_implied_by(@joins(), hop) }
+  claim every i in 1..result.size { result[i - 1].turn != result[i].turn }
+
+  shortened(path(@forest, @rings.merges, from, to), proof_only(@joins()))
 }
 
 // Gives a write's value to a group that has none.
 pub fn Cells.write(edit self, root: Int, turn: Size) {
   require 0 <= root < @size()
   proved require @is_before(turn) and is_free_root(@roots(), @writes, root)
-  claim @roots() == old @roots() and @is_before(turn + 1)
+  claim @has_joins_of(old self) and @is_before(turn + 1)
   claim @writes == (old @writes).with_item_at(root, some(turn))
 
   proof root_is_counted(@roots(), @writes, root)
   @writes[root] = turn
   @counts.free -= 1
   proof write_is_counted(@roots(), old @writes, @writes, root)
+  proof write_is_settled(@forest, old @writes, @writes, root)
+  proof present_is_settled(@forest, @writes)
 }
 
 // Takes back the write that was made at a turn, which has to be the newest. If the position already
 // had a value then, there's nothing to take back.
 pub fn Cells.erase(edit self, position: Int, turn: Size) {
   require 0 <= position < @size()
+  proved require @forest.is_before(turn)
+  spec place = (old self).roots()[position]
+
+  claim @has_joins_of(old self)
+  claim @writes
+    == if (old @writes)[place] == turn {
+      (old @writes).with_item_at(place, none)
+    } else {
+      old @writes
+    }
 
   root = @root(position)
   if @writes[root] != turn { return }
   @writes[root] = none
+  proof write_is_counted(@roots(), @writes, old @writes, root)
   @counts.free += 1
+  proof erasure_is_settled(@forest, old @writes, @writes, root, turn)
+  proof present_is_settled(@forest, @writes)
 }
 
 // Puts two positions in one group, at the turn that follows the log. Their values are only compared
@@ -105,9 +125,12 @@ pub fn Cells.join<T: Owned + Equal>(
   is_checked: Bool,
 ) fails Conflict {
   require 0 <= first < @size(), 0 <= second < @size()
+  proved require @is_within(log.size) and are_logged(@writes, log)
   spec before = old @roots()
 
   claim @writes == old @writes
+    and @is_within(log.size)
+    and @adds_pair(old self, log.size, first, second)
   claim if is_checked { keeps_values(before, @roots(), @writes, log) } else { succeeds }
   claim Forest.root.calls.size == 2
   claim if fails Conflict { a, b } {
@@ -122,12 +145,10 @@ pub fn Cells.join<T: Owned + Equal>(
 
   a = @root(first)
   b = @root(second)
+  proof values_stay(before, @writes, log)
+  proof nothing_is_added(self, log.size, first, second)
   if a == b { return }
 
-  proof root_is_counted(@roots(), @writes, a)
-  proof root_is_counted(@roots(), @writes, b)
-  a_is_free = @writes[a] is none
-  b_is_free = @writes[b] is none
   if is_checked and @writes[a] is some(x) and @writes[b] is some(y) {
     if value_at(log, x) is some(one)
         and value_at(log, y) is some(other)
@@ -136,20 +157,58 @@ pub fn Cells.join<T: Owned + Equal>(
     }
   }
 
+  @unite(a, b, first, second, log.size)
+  proof if is_checked { join_keeps_values(before, @roots(), @writes, log, a, b) }
+}
+
+// Joins the groups of two positions, whose roots are a and b.
+fn Cells.unite(edit self, a: Int, b: Int, first: Int, second: Int, turn: Size) {
+  require 0 <= first < @size(), 0 <= second < @size(), 0 <= a < @size(), 0 <= b < @size()
+  proved require @is_within(turn) and a == @roots()[first] and b == @roots()[second] and a != b
+  spec before = old @roots()
+
+  claim @writes == old @writes and @is_within(turn) and @adds_pair(old self, turn, first, second)
+  claim keeps_a_write(before, @roots(), @writes, a, b)
+    or keeps_a_write(before, @roots(), @writes, b, a)
+
+  proof root_is_counted(@roots(), @writes, a)
+  proof root_is_counted(@roots(), @writes, b)
+  a_is_free = @writes[a] is none
+  b_is_free = @writes[b] is none
+
   // A position's group gets a value only once, so ignoring the sizes then lengthens its path to the
   // root by at most one link in all.
   if a_is_free == b_is_free {
-    @forest.join(a, b, log.size)
+    @forest.join(a, b, turn)
   } else if a_is_free {
-    @forest.attach(a, b, log.size)
+    @forest.attach(a, b, turn)
   } else {
-    @forest.attach(b, a, log.size)
+    @forest.attach(b, a, turn)
   }
 
-  if @forest.has_root(b) { @rings.merge(first, second) } else { @rings.merge(second, first) }
+  (child_side, parent_side) = if @forest.has_root(b) { (first, second) } else { (second, first) }
+  @rings.merge(child_side, parent_side)
   @counts.groups -= 1
   if a_is_free or b_is_free { @counts.free -= 1 }
+  proof join_is_in_step(
+    (old self).rings,
+    (old self).forest,
+    @rings,
+    @forest,
+    turn,
+    child_side,
+    parent_side,
+  )
   proof join_stays_balanced((old self).forest, @forest, @writes, a, b)
+  proof join_is_settled(
+    (old self).forest,
+    @forest,
+    @writes,
+    turn,
+    before[child_side],
+    before[parent_side],
+  )
+  proof present_is_settled(@forest, @writes)
   proof join_is_counted(before, @forest.roots(), @writes, a, b)
   proof join_is_counted(before, @forest.roots(), @writes, b, a)
 }
@@ -165,11 +224,13 @@ pub fn Cells.join_stretches<T: Owned + Equal>(
   is_checked: Bool,
 ) fails Conflict {
   require 0 <= first <= 2 * @size() - length, 0 <= second <= 2 * @size() - length
+  proved require @is_within(log.size) and are_logged(@writes, log)
   spec before = old @roots()
 
-  claim @writes == old @writes
+  claim @writes == old @writes and @is_within(log.size)
+  claim @adds_part_of(old self, log.size, first, second, length)
   claim is_merged(@roots(), before)
-  claim if is_checked { keeps_values(before, @roots(), @writes, log) } else { succeeds }
+  claim if is_checked { fails or keeps_values(before, @roots(), @writes, log) } else { succeeds }
   claim Forest.root.calls.size <= 2 * max(length, 0)
   claim if fails Conflict { a, b } {
     connects(before, first, second, length, a, b) and @disagree(before, log, a, b)
@@ -177,7 +238,11 @@ pub fn Cells.join_stretches<T: Owned + Equal>(
     honors(@roots(), first, second, length) and is_implied(before, first, second, length, @roots())
   }
 
+  proof values_stay(before, @writes, log)
+  proof tie_begins(self, log.size, first, second, length)
   for offset in 0..length {
+    invariant @writes == old @writes and @is_within(log.size)
+    invariant @adds_part_of(old self, log.size, first, second, length)
     invariant is_merged(@roots(), before) and honors(@roots(), first, second, offset)
     invariant if is_checked { keeps_values(before, @roots(), @writes, log) }
     invariant Forest.root.calls.size <= 2 * offset
@@ -191,26 +256,59 @@ pub fn Cells.join_stretches<T: Owned + Equal>(
       }
     }
 
+    spec start = @roots()
+    proof pair_is_part(old self, self, log.size, first, second, length, offset, p, q)
     @join(p, q, log, is_checked)
+    proof join_merges(before, start, @roots(), start[p], start[q])
+    proof if is_checked { values_are_still_kept(before, start, @roots(), @writes, log) }
   }
 }
 
 // Takes back the joins that were made at a turn, which has to be the newest.
 pub fn Cells.roll_back(edit self, turn: Size) {
-  claim @roots() == (old self).roots_before(turn) and @writes == old @writes
+  proved require @forest.is_before(turn + 1)
+  claim (old self).grew_from(self, turn) and @forest.is_before(turn)
 
-  for _ in 0..@forest.journal.size {
+  for undone in 0..@forest.journal.size {
+    invariant (old self).grew_from(self, turn)
+    invariant @forest.journal.size == old @forest.journal.size - undone
+
     if not @forest.has_join_since(turn) { break }
-    child = @forest.undo_join()
-    @rings.undo_merge()
-    @counts.groups += 1
-    if @writes[child] is none { @counts.free += 1 }
+    @undo_join()
   }
+}
+
+fn Cells.undo_join(edit self) {
+  proved require not @forest.journal.is_empty()
+  spec last = old @forest.journal.size - 1
+
+  claim (old self).grew_from(self, (old @forest.journal)[last].turn)
+    and @forest.journal.size == last
+
+  proof join_attaches(@forest, last)
+  child = @forest.undo_join()
+  @rings.undo_merge()
+  proof earlier_is_in_step(
+    (old self).rings,
+    (old self).forest,
+    @rings,
+    @forest,
+    (old @forest.journal)[last].turn,
+  )
+  proof earlier_is_settled((old self).forest, @forest, @writes, (old @forest.journal)[last].turn)
+  proof present_is_settled(@forest, @writes)
+  proof join_is_counted(@forest.roots(), old @roots(), @writes, child, (old @roots())[child])
+  @counts.groups += 1
+  if @writes[child] is none { @counts.free += 1 }
 }
 
 // The claims are written in terms of these definitions, which are never compiled.
 
 pub spec fn Cells.roots(self) -> [Int] { @forest.roots() }
+
+pub spec fn Cells.has_together(self, a: Int, b: Int) -> Bool {
+  0 <= a < @roots().size and @roots().get(a) == @roots().get(b)
+}
 
 pub spec fn Cells.roots_before(self, turn: Int) -> [Int] { @forest.roots_before(turn) }
 
@@ -218,6 +316,51 @@ pub spec fn Cells.roots_before(self, turn: Int) -> [Int] { @forest.roots_before(
 pub spec fn Cells.is_before(self, turn: Int) -> Bool {
   @forest.is_before(turn)
     and every write in @writes { write is none or (write is some(made) and made < turn) }
+}
+
+// The same, but for any joins of this turn.
+pub spec fn Cells.is_within(self, turn: Int) -> Bool {
+  @forest.is_before(turn + 1)
+    and every write in @writes { write is none or (write is some(made) and made < turn) }
+}
+
+// The pair of positions that each join was made for, and its turn.
+pub spec fn Cells.joins(self) -> [Joined] { joins_of(@forest.journal, @rings.merges) }
+
+pub spec fn Cells.has_joins_of(self, other: Cells) -> Bool {
+  identical(@forest, other.forest) and @rings.merges == other.rings.merges
+}
+
+// These cells are the earlier ones, with any joins that were added to them at one turn.
+pub spec fn Cells.grew_from(self, earlier: Cells, turn: Int) -> Bool {
+  @forest.grew_from(earlier.forest, turn)
+    and earlier.rings.merges.is_prefix_of(@rings.merges)
+    and @writes == earlier.writes
+}
+
+// Any that were added are for this pair.
+pub spec fn Cells.adds_pair(self, earlier: Cells, turn: Int, a: Int, b: Int) -> Bool {
+  opaque
+
+  @grew_from(earlier, turn) and every i in earlier.rings.merges.size..@rings.merges.size {
+    @rings.merges[i] == (a, b) or @rings.merges[i] == (b, a)
+  }
+}
+
+// Any that were added are for pairs that this tie connects.
+pub spec fn Cells.adds_part_of(
+  self,
+  earlier: Cells,
+  turn: Int,
+  first: Int,
+  second: Int,
+  length: Int,
+) -> Bool {
+  opaque
+
+  @grew_from(earlier, turn) and every i in earlier.rings.merges.size..@rings.merges.size {
+    connects_alone(@size(), first, second, length, @rings.merges[i].0, @rings.merges[i].1)
+  }
 }
 
 // Groups have only been joined, so none has split, and no position has become a root.
@@ -263,7 +406,16 @@ pub spec fn value_shown<T: Owned>(
   log: [Declaration<T>],
   p: Int,
 ) -> T? {
-  written(log, try (try writes.get(try roots.get(p))))
+  written(log, write_shown(roots, writes, p))
+}
+
+pub spec fn write_shown(roots: [Int], writes: [Size?], p: Int) -> Size? {
+  try writes.get(try roots.get(p))
+}
+
+// Each of these turns is a write in the log.
+pub spec fn are_logged<T: Owned>(writes: [Size?], log: [Declaration<T>]) -> Bool {
+  every write in writes { write is none or written(log, write) is not none }
 }
 
 spec fn is_sound(roots: [Int], writes: [Size?], counts: Counts) -> Bool {
@@ -290,6 +442,48 @@ spec fn is_nearly_balanced(roots: [Int], skews: [Int], writes: [Size?]) -> Bool 
 
   every p in 0..roots.size {
     (skews.get(p) else 0) <= Int(writes.get(roots[p]) is some(some(_)))
+  }
+}
+
+// One root went under another, which has a write if the first does.
+spec fn keeps_a_write(
+  before: [Int],
+  after: [Int],
+  writes: [Size?],
+  child: Int,
+  parent: Int,
+) -> Bool {
+  is_attached(before, after, child, parent)
+    and (writes.get(child) is some(none) or writes.get(parent) is some(some(_)))
+}
+
+// The rings have been merged wherever the forest's trees were joined.
+spec fn are_in_step(rings: Rings, forest: Forest) -> Bool {
+  opaque
+
+  claim if result { rings.merges.size == forest.journal.size }
+
+  spans(forest, rings.merges) and every count in 0..=forest.journal.size {
+    rings.labels_after(count) == forest.roots_after(count)
+  }
+}
+
+// Each join left the groups settled, so they still will be if later declarations are taken back.
+spec fn has_settled_past(forest: Forest, writes: [Size?]) -> Bool {
+  opaque
+
+  every i, join in forest.journal {
+    is_settled(forest.roots_after(i + 1), forest.skews_after(i + 1), writes, join.turn)
+  }
+}
+
+// A position is only skewed, or has a write below its root, if that root's write is older than
+// this turn.
+spec fn is_settled(roots: [Int], skews: [Int], writes: [Size?], turn: Int) -> Bool {
+  every p, root in roots {
+    has_older_write = writes.get(root) is some(some(made)) and made < turn
+    (skews.get(p) else 0) <= Int(has_older_write)
+      and (root == p or writes.get(p) is some(none) or has_older_write)
   }
 }
 

@@ -47,7 +47,26 @@ pub spec fn connects(before: [Int], first: Int, second: Int, length: Int, a: Int
   }
 }
 
-// Such a chain connects any two positions that `after` has in one group.
+// The tie connects positions a and b by itself, in an array of this size.
+pub spec fn connects_alone(
+  size: Int,
+  first: Int,
+  second: Int,
+  length: Int,
+  a: Int,
+  b: Int,
+) -> Bool {
+  opaque
+
+  every labels: List<Int> {
+    if labels.size == size and honors(labels, first, second, length) {
+      labels.get(a) == labels.get(b)
+    }
+  }
+}
+
+// A chain through the groups in `before` and the tie connects any two positions that `after` has in
+// one group.
 pub spec fn is_implied(before: [Int], first: Int, second: Int, length: Int, after: [Int]) -> Bool {
   every labels: List<Int> {
     if includes(labels, before) and honors(labels, first, second, length) {

@@ -31,10 +31,12 @@ pub spec fn are_alike<T: Owned + Equal>(a: T?, b: T?) -> Bool {
 // the built-in `==`, but not for one that means "close enough". An importer has to prove some of
 // the claims for its own type, so they mustn't assume anything about `==`.
 pub spec fn has_consistent_equality<T: Owned + Equal>(log: [Declaration<T>]) -> Bool {
-  every i in 0..log.size {
-    every j in 0..log.size {
-      every k in 0..log.size {
-        (a, b, c) = (written(log, i), written(log, j), written(log, k))
+  opaque
+
+  every i in log {
+    every j in log {
+      every k in log {
+        (a, b, c) = (value_of(i), value_of(j), value_of(k))
         if a is not none and are_alike(a, b) and are_alike(a, c) { are_alike(b, c) }
       }
     }
@@ -42,6 +44,22 @@ pub spec fn has_consistent_equality<T: Owned + Equal>(log: [Declaration<T>]) -> 
 }
 
 // The value that was written at a turn, if there is such a write.
-pub spec fn written<T: Owned>(log: [Declaration<T>], turn: Int?) -> T? {
-  if (try log.get(try turn)).statement is :set(_, value) { value } else { none }
+pub spec fn written<T: Owned>(log: [Declaration<T>], turn: Size?) -> T? {
+  value_of(try log.get(try turn))
+}
+
+pub spec fn value_of<T: Owned>(declaration: Declaration<T>) -> T? {
+  if declaration.statement is :set(_, value) { value } else { none }
+}
+
+pub proof fn likeness_spreads<T: Owned + Equal>(
+  log: [Declaration<T>],
+  i: Size?,
+  j: Size?,
+  k: Size?,
+) {
+  require has_consistent_equality(log)
+
+  spec (a, b, c) = (written(log, i), written(log, j), written(log, k))
+  claim if a is not none and are_alike(a, b) and are_alike(a, c) { are_alike(b, c) }
 }

@@ -8,14 +8,21 @@ must terminate
 
 part proofs/equated
 
-import ./blocks { Blocks, joins_are_few }
-import ./cells { Cells, is_merged, keeps_values, value_shown }
-import ./chains { firsts, group_is_listed, group_of, honors, honors_at, includes, is_first }
+import ./blocks { Blocks, joins_are_few, turn_ends, turn_reopens }
+import ./cells { Cells, are_logged, is_merged, keeps_values, value_shown, writes_reach_roots }
+import ./chains { firsts, group_is_listed, group_of, includes, is_first }
 import ./counting { count_at_most }
-import ./declarations { are_alike, are_equal, has_consistent_equality, value_at }
+import ./declarations { are_alike, are_equal, has_consistent_equality, value_at, written }
+import ./facts {
+  Fact, fact_of, facts_of, follows, follows_has_declared_joins, joins_are_declared, nothing_follows,
+  places_match, refusal_follows, second_place, tie_follows, write_follows, fact_is_undone,
+  writes_are_facts,
+}
 import ./forest { Forest }
 import ./logarithm { log2 }
 import ./mirror
+
+const max_number = Int.max_value()
 
 // Positions count from 0. A call that reads requires a position inside the array, as an index does.
 pub type EquatedArray<T: Owned + Equal> {
@@ -24,7 +31,9 @@ pub type EquatedArray<T: Owned + Equal> {
   log: List<Declaration<T>>,
   last_number: Int,
 }
-  claim @cells.is_before(@log.size) and @blocks.agrees_with(@cells.roots())
+  claim @cells.is_before(@log.size) and @blocks.agrees_with(@cells.forest, @log.size)
+  claim follows(@cells, facts_of(@log)) and are_logged(@cells.writes, @log)
+  claim are_numbered(@log, @last_number)
 
 // A tie or a write that was accepted, with its `number` and its `statement`.
 pub type Declaration<T: Owned> = declarations.Declaration<T>
@@ -82,7 +91,9 @@ pub fn EquatedArray.new(size: Size) -> EquatedArray<T> {
   claim result.grouping() == range_list(0, size)
   claim every p in 0..size { result.known(p) is none }
 
-  EquatedArray { cells: Cells.new(size), blocks: Blocks.new(), log: [], last_number: 0 }
+  cells = Cells.new(size)
+  proof nothing_follows(cells, [])
+  EquatedArray { cells, blocks: Blocks.new(), log: [], last_number: 0 }
 }
 
 pub fn EquatedArray.size(self) -> Size {
@@ -197,6 +208,7 @@ pub fn EquatedArray.why_tied(self, a: Int, b: Int) -> List<Step>? {
 pub fn EquatedArray.why_value(self, position: Int) -> Source? {
   require 0 <= position < @size()
 
+  proof writes_are_facts(@cells, facts_of(@log))
   (write, start) = @write_at(try @cells.write_shown_at(position))
   Source { write, chain: steps(@cells, @log, start, position) }
 }
@@ -204,12 +216,12 @@ pub fn EquatedArray.why_value(self, position: Int) -> Source? {
 // Returns how `tie` would turn out, and why, without declaring it. It's tried on a copy, so this
 // takes time in proportion to the array's size.
 pub fn EquatedArray.why_refused(self, first: Int, second: Int, length: Int) -> Verdict {
-  @verdict(:tie(first, second, length))
+  @verdict(first, second, length, is_reversed: false)
 }
 
 // The same, for `tie_reversed`.
 pub fn EquatedArray.why_refused_reversed(self, first: Int, second: Int, length: Int) -> Verdict {
-  @verdict(:tie_reversed(first, second, length))
+  @verdict(first, second, length, is_reversed: true)
 }
 
 // Fills a position, and so every position that's tied to it, now or later.
@@ -233,7 +245,7 @@ pub fn EquatedArray.set(edit self, position: Int, take value: T) fails Refusal {
   claim Forest.parent.calls.size <= log2(old @size()) + 1
   claim Forest.root.calls.size <= 1 and @block_joins() == old @block_joins()
 
-  @declare(:set(position, value))
+  @add_write(@next_number(), position, value, is_checked: true)
 }
 
 // Declares that the stretch that starts at `second` repeats the one that starts at `first`. They
@@ -256,7 +268,7 @@ pub fn EquatedArray.tie(edit self, first: Int, second: Int, length: Int) fails R
     Forest.root.calls.size <= 6 * max(length, 0) and @block_joins() == old @block_joins()
   }
 
-  @declare(:tie(first, second, length))
+  @add_tie(@next_number(), first, second, length, is_reversed: false, is_checked: true)
 }
 
 // Declares that the stretch that starts at `second` mirrors the one that starts at `first`. Each is
@@ -280,7 +292,7 @@ pub fn EquatedArray.tie_reversed(edit self, first: Int, second: Int, length: Int
     Forest.root.calls.size <= 6 * max(length, 0) and @block_joins() == old @block_joins()
   }
 
-  @declare(:tie_reversed(first, second, length))
+  @add_tie(@next_number(), first, second, length, is_reversed: true, is_checked: true)
 }
 
 // Withdraws the declarations that have these numbers. The array is then as if only the others had
@@ -291,26 +303,95 @@ pub fn EquatedArray.withdraw(edit self, numbers: [Int]) fails NotStanding {
     oldest = min(oldest, @turn_of(number) else fail NotStanding { number })
   }
 
-  withdrawn = Set.of(numbers)
-  var later = List<Declaration<T>>()
-  for _ in oldest..@log.size { later.push(@undo_newest()) }
+  proof writes_are_facts(@cells, facts_of(@log))
+  undone = @undo_since(oldest)
+  @redo(undone, Set.of(numbers))
+}
 
-  // These were accepted along with more, so they can't conflict now. Not comparing their values
-  // again means that they all stay, even if the user's `==` is inconsistent.
-  for _ in 0..later.size {
-    declaration = later.pop() else never
-    if not withdrawn.has(declaration.number) {
-      @apply(declaration, is_checked: false) catch _ { never }
+// Takes back the declarations from a turn on, and returns them, newest first.
+fn EquatedArray.undo_since(edit self, turn: Size) -> List<Declaration<T>> {
+  proved require turn <= @log.size
+  claim identical(@log + result.reversed(), old @log) and @log.size == turn
+  claim @size() == old @size() and @last_number == old @last_number
+
+  var undone = List<Declaration<T>>()
+  for _ in turn..@log.size {
+    invariant identical(@log + undone.reversed(), old @log)
+    invariant @size() == old @size() and @last_number == old @last_number
+
+    undone.push(@undo_newest())
+  }
+
+  undone
+}
+
+fn EquatedArray.undo_newest(edit self) -> Declaration<T> {
+  proved require not @log.is_empty()
+  claim identical(@log + [result], old @log)
+  claim @size() == old @size() and @last_number == old @last_number
+
+  spec facts = facts_of(@log)
+  proof writes_are_facts(@cells, facts)
+  proof turn_reopens(@blocks, @cells.forest, @log.size - 1)
+  declaration = @log.pop() else never
+  @blocks.roll_back(edit @cells, @log.size)
+  spec unjoined = @cells
+  if declaration.statement is :set(position, _) { @cells.erase(position, @log.size) }
+  proof fact_is_undone((old self).cells, unjoined, @cells, facts, @log.size)
+  prove facts_of(@log) == facts[..@log.size]
+  proof writes_are_logged(@cells, @log)
+  declaration
+}
+
+// Makes the undone declarations again, but for those with these numbers.
+fn EquatedArray.redo(edit self, take undone: List<Declaration<T>>, withdrawn: Set<Int>) {
+  spec waiting = (old undone).reversed()
+  proved require are_numbered(@log + waiting, @last_number)
+  proved require every declaration in undone {
+    fact_of(declaration.statement).fits(@grouping().size)
+  }
+
+  claim identical(@log, old @log + waiting.filter(each => not withdrawn.has(each.number)))
+  claim @size() == old @size() and @last_number == old @last_number
+
+  for done in 0..undone.size {
+    invariant identical(undone, (old undone)[..waiting.size - done])
+    invariant identical(
+      @log,
+      old @log + waiting[..done].filter(each => not withdrawn.has(each.number)),
+    )
+    invariant @size() == old @size() and @last_number == old @last_number
+    invariant every i in done..waiting.size { @comes_next(waiting[i].number) }
+
+    Declaration { number, statement } = take (undone.pop() else never)
+    if withdrawn.has(number) { continue }
+
+    // These were accepted along with more, so they can't conflict now. Not comparing their values
+    // again means that they all stay, even if the user's `==` is inconsistent.
+    {
+      match take statement {
+        :tie(first, second, length) =>
+          @add_tie(number, first, second, length, is_reversed: false, is_checked: false)
+        :tie_reversed(first, second, length) =>
+          @add_tie(number, first, second, length, is_reversed: true, is_checked: false)
+        :set(position, value) => @add_write(number, position, value, is_checked: false)
+      }
+    } catch _ {
+      never
     }
   }
 }
 
-fn EquatedArray.verdict(self, tie: Statement<T>) -> Verdict {
-  (first, second, length) = places(tie, @size()) else return :out_of_range
+fn EquatedArray.verdict(self, first: Int, second: Int, length: Int, is_reversed: Bool) -> Verdict {
+  spec tie = Tie { first, second, length, is_reversed }
+
+  start = @second_start(first, second, length, is_reversed) else return :out_of_range
   var trial = copy @cells
-  trial.join_stretches(first, second, length, @log, is_checked: true) catch conflict {
+  proof writes_are_facts(@cells, facts_of(@log))
+  trial.join_stretches(first, start, length, @log, is_checked: true) catch conflict {
     // Making the tie regardless connects the two writes.
-    trial.join_stretches(first, second, length, @log, is_checked: false) catch _ { never }
+    trial.join_stretches(first, start, length, @log, is_checked: false) catch _ { never }
+    prove trial.roots()[conflict.a] == trial.roots()[conflict.b]
     one = @cells.write_shown_at(conflict.a) else never
     other = @cells.write_shown_at(conflict.b) else never
     (earlier, from) = @write_at(min(one, other))
@@ -323,6 +404,8 @@ fn EquatedArray.verdict(self, tie: Statement<T>) -> Verdict {
 
 // Returns the number and the position of the write that was made at a turn.
 fn EquatedArray.write_at(self, turn: Size) -> (Int, Int) {
+  proved require written(@log, turn) is not none
+
   declaration = @log.get(turn) else never
   :set(position, _) = declaration.statement else never
   (declaration.number, position)
@@ -330,6 +413,8 @@ fn EquatedArray.write_at(self, turn: Size) -> (Int, Int) {
 
 // The turn that follows the log is the proposed tie's.
 fn steps<T: Owned>(cells: Cells, log: [Declaration<T>], from: Int, to: Int) -> List<Step> {
+  proved require cells.has_together(from, to)
+
   cells.chain(from, to).map(hop => Step {
     from: hop.from,
     to: hop.to,
@@ -346,62 +431,128 @@ fn EquatedArray.turn_of(self, number: Int) -> Size? {
   if @log.get(turn)?.number == number { turn } else { none }
 }
 
-fn EquatedArray.declare(edit self, take statement: Statement<T>) fails Refusal {
-  // It would take centuries of calls to reach the largest Int. The numbers would then stop there,
-  // since a tie or a write mustn't panic, or be refused without a conflict.
-  @apply(Declaration { number: @last_number.saturating_add(1), statement }, is_checked: true)
-}
+// It would take centuries of calls to reach the largest Int. The numbers would then stop there,
+// since a tie or a write mustn't panic, or be refused without a conflict.
+fn EquatedArray.next_number(self) -> Int { @last_number.saturating_add(1) }
 
-// Gives a declaration the next turn. If it isn't checked, no values are compared.
-fn EquatedArray.apply(edit self, take declaration: Declaration<T>, is_checked: Bool) fails Refusal {
-  if declaration.statement is :set(position, value) {
-    if not (0 <= position < @size()) { fail :out_of_range }
-    root = @cells.root(position)
-    if @cells.writes[root] is some(turn) {
-      if is_checked and value_at(@log, turn) is some(known) and not are_equal(known, value) {
-        fail :already_known(position)
-      }
+// Gives a write the next turn. If it isn't checked, its value isn't compared.
+fn EquatedArray.add_write(edit self, number: Int, position: Int, take value: T, is_checked: Bool)
+    fails Refusal {
+  proved require @comes_next(number)
+  claim (fails :out_of_range) == not (0 <= position < @size())
+  claim (fails :already_known(_))
+    == (is_checked and (old self).known(position) is some(known) and known != old value)
+  claim if fails :already_known(named) { named == position }
+  claim never fails :conflict(_, _)
+  claim @grouping() == old @grouping()
+  claim every p in 0..@size() {
+    if succeeds and (old self).known(position) is none and @are_tied(p, position) {
+      identical(@known(p), some(old value))
     } else {
-      @cells.write(root, @log.size)
-    }
-  } else {
-    (first, second, length) = places(declaration.statement, @size()) else fail :out_of_range
-    @blocks.tie(edit @cells, first, second, length, @log, is_checked) catch conflict {
-      fail :conflict(conflict.a, conflict.b)
+      identical(@known(p), (old self).known(p))
     }
   }
 
-  @last_number = max(@last_number, declaration.number)
-  @log.push(declaration)
-}
-
-fn EquatedArray.undo_newest(edit self) -> Declaration<T> {
-  proved require not @log.is_empty()
-
-  declaration = @log.pop() else never
-  if declaration.statement is :set(position, _) {
-    if not (0 <= position < @size()) { never }
-    @cells.erase(position, @log.size)
+  claim if succeeds {
+    @appends(old self, number, :set(position, old value))
   } else {
-    @blocks.roll_back(edit @cells, @log.size)
+    identical(self, old self)
   }
 
-  declaration
+  claim Forest.parent.calls.size <= log2(old @size()) + 1
+  claim Forest.root.calls.size <= 1 and @block_joins() == old @block_joins()
+
+  if not (0 <= position < @size()) { fail :out_of_range }
+  root = @cells.root(position)
+  if @cells.writes[root] is some(turn) {
+    if is_checked and value_at(@log, turn) is some(known) and not are_equal(known, value) {
+      fail :already_known(position)
+    }
+  } else {
+    @cells.write(root, @log.size)
+  }
+
+  proof write_follows((old self).cells, @cells, facts_of(@log), position, @log.size)
+  proof turn_ends(@blocks, @cells.forest, @log.size)
+  @last_number = max(@last_number, number)
+  @log.push(Declaration { number, statement: :set(position, value) })
+  prove facts_of(@log) == facts_of(old @log) + [:write(position)]
 }
 
-// Returns the places where a tie's stretches start, and their length, if they're inside the array.
-fn places<T: Owned>(statement: Statement<T>, size: Size) -> (Int, Int, Int)? {
-  :tie(first, second, length) | :tie_reversed(first, second, length) = statement else return none
-  if not (has_stretch(size, first, length) and has_stretch(size, second, length)) { return none }
-  (
-    first,
-    if statement is :tie(_, _, _) { second } else { mirror.reversed_start(second, length, size) },
-    length,
-  )
+// Gives a tie the next turn. If it isn't checked, no values are compared.
+fn EquatedArray.add_tie(
+  edit self,
+  number: Int,
+  first: Int,
+  second: Int,
+  length: Int,
+  is_reversed: Bool,
+  is_checked: Bool,
+) fails Refusal {
+  spec tie = Tie { first, second, length, is_reversed }
+  proved require @comes_next(number)
+  claim (fails :out_of_range) == not tie.fits(@size())
+  claim never fails :already_known(_)
+  claim @size() == old @size()
+  claim if fails :conflict(a, b) { is_checked and (old self).would_conflict(tie, a, b) }
+  claim if succeeds {
+    @adds(tie, old self) and (not is_checked or @keeps_values_of(old self))
+  } else {
+    @reads_like(old self)
+  }
+
+  claim if succeeds {
+    @appends(
+      old self,
+      number,
+      if is_reversed { :tie_reversed(first, second, length) } else { :tie(first, second, length) },
+    )
+  } else {
+    identical(@log, old @log) and @last_number == old @last_number
+  }
+
+  claim if succeeds {
+    Forest.root.calls.size <= 16 * (1 + @block_joins() - old @block_joins())
+  } else {
+    Forest.root.calls.size <= 6 * max(length, 0) and @block_joins() == old @block_joins()
+  }
+
+  start = @second_start(first, second, length, is_reversed) else fail :out_of_range
+  proof places_match(tie, @size())
+  @blocks.tie(edit @cells, first, start, length, @log, is_checked) catch conflict {
+    proof refusal_follows((old self).cells, @cells, facts_of(@log))
+    fail :conflict(conflict.a, conflict.b)
+  }
+
+  proof tie_follows((old self).cells, @cells, facts_of(@log), tie)
+  @last_number = max(@last_number, number)
+  @log.push(Declaration {
+    number,
+    statement: if is_reversed {
+      :tie_reversed(first, second, length)
+    } else {
+      :tie(first, second, length)
+    },
+  })
+
+  prove facts_of(@log) == facts_of(old @log) + [:tie(tie)]
+  proof if is_checked { values_are_kept(old self, self) }
 }
 
-fn has_stretch(size: Size, start: Int, length: Int) -> Bool {
-  start >= 0 and length >= 0 and start <= size - length
+// Returns the place where a tie's second stretch starts, or none if either is outside the array.
+fn EquatedArray.second_start(
+  self,
+  first: Int,
+  second: Int,
+  length: Int,
+  is_reversed: Bool,
+) -> Int? {
+  if not (@has_stretch(first, length) and @has_stretch(second, length)) { return none }
+  if is_reversed { mirror.reversed_start(second, length, @size()) } else { second }
+}
+
+fn EquatedArray.has_stretch(self, start: Int, length: Int) -> Bool {
+  start >= 0 and length >= 0 and start <= @size() - length
 }
 
 // The claims are written in terms of these definitions, which are never compiled.
@@ -434,7 +585,7 @@ pub spec fn EquatedArray.block_joins(self) -> Int { @blocks.joins() }
 pub proof fn block_joins_are_few<T: Owned + Equal>(array: EquatedArray<T>) {
   claim 0 <= 3 * array.block_joins() <= 2 * array.size() * (log2(array.size()) + 1)
 
-  joins_are_few(array.blocks, array.grouping())
+  joins_are_few(array.blocks, array.cells.forest, array.log.size)
 }
 
 pub spec data Tie { first: Int, second: Int, length: Int, is_reversed: Bool }
@@ -454,6 +605,15 @@ pub spec fn Tie.partner(self, offset: Int) -> Int {
 
 pub spec fn Tie.holds_in(self, labels: [Int]) -> Bool {
   every offset in 0..@length { labels.get(@first + offset) == labels.get(@partner(offset)) }
+}
+
+// The tie connects positions a and b by itself, perhaps through its own overlap.
+pub spec fn Tie.connects(self, size: Int, a: Int, b: Int) -> Bool {
+  opaque
+
+  every labels: List<Int> {
+    if labels.size == size and @holds_in(labels) { labels.get(a) == labels.get(b) }
+  }
 }
 
 // The old ties and the new one hold, and nothing is tied unless a chain of them connects it.
@@ -489,4 +649,29 @@ pub spec fn EquatedArray.would_conflict(self, tie: Tie, a: Int, b: Int) -> Bool 
 // The two arrays have the same groups and values, and so the same counts.
 pub spec fn EquatedArray.reads_like(self, other: EquatedArray<T>) -> Bool {
   @grouping() == other.grouping() and every p in 0..@size() { identical(@known(p), other.known(p)) }
+}
+
+// The numbers start at 1 or more, and rise as far as the last one that was given out.
+spec fn are_numbered<T: Owned>(log: [Declaration<T>], last_number: Int) -> Bool {
+  last_number >= 0
+    and (every declaration in log { 1 <= declaration.number <= last_number })
+    and every j in 0..log.size {
+      every i in 0..j { comes_after(log[j].number, log[i].number) }
+    }
+}
+
+spec fn comes_after(number: Int, earlier: Int) -> Bool { number > earlier or number == max_number }
+
+spec fn EquatedArray.comes_next(self, number: Int) -> Bool {
+  number >= 1 and every declaration in @log { comes_after(number, declaration.number) }
+}
+
+spec fn EquatedArray.appends(
+  self,
+  before: EquatedArray<T>,
+  number: Int,
+  statement: Statement<T>,
+) -> Bool {
+  identical(@log, before.log + [Declaration { number, statement }])
+    and @last_number == max(before.last_number, number)
 }

@@ -18,6 +18,7 @@ pub type Forest {
   claim @shape.links == @links and is_valid(@shape)
   claim @history.first() == separate(@links.size) and @history.last() == @shape
   claim @history.size == @journal.size + 1 and records(@journal, @history)
+  claim every shape in @history { shape.links.size == @links.size and is_valid(shape) }
   claim is_in_order(@journal)
 
 // The child was a root until this join, and had this link. The turn is that of the declaration
@@ -115,12 +116,14 @@ pub fn Forest.has_join_since(self, turn: Size) -> Bool {
 
 // Takes back the newest join, and returns the node that's a root again.
 pub fn Forest.undo_join(edit self) -> Int {
-  spec join = (old @journal)[old @journal.size - 1]
   proved require not @journal.is_empty()
+  spec join = (old @journal)[old @journal.size - 1]
+
   claim result == join.child and @journal.size == old @journal.size - 1
   claim (old self).grew_from(self, join.turn)
 
   proof recorded_join(@journal, @history, @journal.size - 1)
+  proof undone_is_recorded(@journal, @history)
   Join { child, link, .. } = @journal.pop() else never
   parent = @links[child] - 1
   @links[parent] -= link - 1
@@ -130,12 +133,14 @@ pub fn Forest.undo_join(edit self) -> Int {
   child
 }
 
-// Takes back the joins that were made at this turn or a later one.
+// Takes back the joins that were made at a turn, which has to be the newest.
 pub fn Forest.roll_back(edit self, turn: Size) {
-  claim @roots() == (old self).roots_before(turn) and @is_before(turn)
-  claim @has_past_of(old self, turn)
+  proved require @is_before(turn + 1)
+  claim (old self).grew_from(self, turn) and @is_before(turn)
 
-  for _ in 0..@journal.size {
+  for undone in 0..@journal.size {
+    invariant (old self).grew_from(self, turn) and @journal.size == old @journal.size - undone
+
     if not @has_join_since(turn) { break }
     _ = @undo_join()
   }
@@ -144,20 +149,50 @@ pub fn Forest.roll_back(edit self, turn: Size) {
 // Returns, for each node, the index in the journal of the join that put it under another. A root
 // gets the journal's size.
 pub fn Forest.join_of_each_node(self) -> List<Int> {
+  claim @is_joined_at(result)
+
   var joined_at = List.filled(@links.size, @journal.size)
-  for index, join in @journal { joined_at[join.child] = index }
+  for index, join in @journal {
+    invariant joined_at.size == @links.size
+    invariant every node, at in joined_at {
+      if is_root(@roots_after(index), node) {
+        at == @journal.size
+      } else {
+        0 <= at < index and @journal[at].child == node
+      }
+    }
+
+    proof join_attaches(self, index)
+    joined_at[join.child] = index
+  }
+
   joined_at
 }
 
 // Returns the index of the join that first put two nodes in one tree, and whether `a` was on the
 // child's side of it. The joins get newer on the way to a root, so it climbs the older link first.
 pub fn Forest.meeting(self, joined_at: [Int], a: Int, b: Int) -> (Int, Bool) {
+  require 0 <= a < joined_at.size, 0 <= b < joined_at.size
+  proved require @is_joined_at(joined_at) and a != b and @roots()[a] == @roots()[b]
+  claim 0 <= result.0 < @journal.size
+  claim not @are_joined(result.0, a, b) and @are_joined(result.0 + 1, a, b)
+  claim result.1 == (@roots_after(result.0).get(a) == @journal[result.0].child)
+
   var x = a, y = b
-  for _ in 0..@journal.size {
+  spec var count = 0
+  for step in 0..@journal.size {
+    invariant step <= count <= @journal.size and x != y
+    invariant 0 <= x < joined_at.size and 0 <= y < joined_at.size
+    invariant @roots_after(count).get(a) == x and @roots_after(count).get(b) == y
+
+    proof roots_last(self, joined_at, count, a)
+    proof roots_last(self, joined_at, count, b)
     is_x_older = joined_at[x] < joined_at[y]
     index = min(joined_at[x], joined_at[y])
+    proof join_attaches(self, index)
     if is_x_older { x = @parent(x) } else { y = @parent(y) }
     if x == y { return (index, is_x_older) }
+    spec count = index + 1
   }
 
   never
@@ -172,15 +207,20 @@ pub spec fn Forest.roots(self) -> [Int] { @shape.roots }
 pub spec fn Forest.roots_after(self, count: Int) -> [Int] { @shape_after(count).roots }
 
 // The roots as they were when a turn began.
-pub spec fn Forest.roots_before(self, turn: Int) -> [Int] { @roots_after(@joins_before(turn)) }
+pub spec fn Forest.roots_before(self, turn: Int) -> [Int] {
+  opaque
+
+  claim result.size == @roots().size
+  claim if @is_before(turn) { result == @roots() }
+
+  @roots_after(@joins_before(turn))
+}
 
 // For each node, how often its tree was put under a smaller one. Each time may add a link to its
 // path.
 pub spec fn Forest.skews(self) -> [Int] { @shape.skews }
 
-pub spec fn Forest.skews_before(self, turn: Int) -> [Int] {
-  @shape_after(@joins_before(turn)).skews
-}
+pub spec fn Forest.skews_after(self, count: Int) -> [Int] { @shape_after(count).skews }
 
 // The nodes that had this root have at most one more skew, and the others have none more.
 pub spec fn Forest.skews_only(self, before: Forest, root: Int) -> Bool {
@@ -209,9 +249,22 @@ pub spec fn Forest.grew_from(self, earlier: Forest, turn: Int) -> Bool {
 
 // The two forests were the same when this turn began, and when each earlier one did.
 pub spec fn Forest.has_past_of(self, other: Forest, turn: Int) -> Bool {
-  every past in 0..=turn {
-    @roots_before(past) == other.roots_before(past)
-      and @skews_before(past) == other.skews_before(past)
+  every past in 0..=turn { @roots_before(past) == other.roots_before(past) }
+}
+
+// Two nodes were in one tree after this many joins.
+pub spec fn Forest.are_joined(self, count: Int, a: Int, b: Int) -> Bool {
+  @roots_after(count).get(a) == @roots_after(count).get(b)
+}
+
+// This is the list that `join_of_each_node` returns.
+pub spec fn Forest.is_joined_at(self, joined_at: [Int]) -> Bool {
+  joined_at.size == @roots().size and every node, at in joined_at {
+    if is_root(@roots(), node) {
+      at == @journal.size
+    } else {
+      0 <= at < @journal.size and @journal[at].child == node
+    }
   }
 }
 

@@ -10,17 +10,25 @@ pub type Rings {
   // The two members that each merge was given, oldest first.
   pub readonly merges: List<(Int, Int)>,
   layout: ProofOnly<Layout>,
+  // The rings before each merge, and then the present ones.
+  history: ProofOnly<List<Stage>>,
 }
   claim @layout.labels.size == @next.size and describes(@layout, @next)
+  claim @history.size == @merges.size + 1
+  claim @history[@merges.size].next == @next and @history[@merges.size].layout == @layout
+  claim every i, pair in @merges { leads_to(@history[i], pair, @history[i + 1]) }
 
 // Starts with each number in a ring of its own.
 pub fn Rings.new(size: Size) -> Rings {
-  claim result.labels() == range_list(0, size)
+  claim result.labels() == range_list(0, size) and result.merges.is_empty()
 
+  next = List.filled_by(size, member => member)
+  spec layout = separate(size)
   Rings {
-    next: List.filled_by(size, member => member),
+    next,
     merges: [],
-    layout: proof_only(separate(size)),
+    layout: proof_only(layout),
+    history: proof_only([Stage { next, layout }]),
   }
 }
 
@@ -29,19 +37,26 @@ pub fn Rings.merge(edit self, a: Int, b: Int) {
   require 0 <= a < @next.size, 0 <= b < @next.size
   proved require @labels()[a] != @labels()[b]
   claim is_attached(old @labels(), @labels(), (old @labels())[a], (old @labels())[b])
+  claim @merges == old @merges + [(a, b)]
+  claim every count in 0..@merges.size { @labels_after(count) == (old self).labels_after(count) }
 
   proof merged_is_described(@layout, @next, a, b)
   @next.swap(a, b)
   @merges.push((a, b))
   @layout = proof_only(merged(@layout, a, b))
+  @history = proof_only(@history + [Stage { next: @next, layout: @layout }])
 }
 
 // Takes back the newest merge.
 pub fn Rings.undo_merge(edit self) {
   proved require not @merges.is_empty()
+  claim @merges == (old @merges)[..old @merges.size - 1]
+  claim every count in 0..=@merges.size { @labels_after(count) == (old self).labels_after(count) }
 
   (a, b) = @merges.pop() else never
   @next.swap(a, b)
+  @history = proof_only(@history[..@history.size - 1])
+  @layout = proof_only(@history[@history.size - 1].layout)
 }
 
 // Returns the members of a ring, in ascending order.
@@ -73,6 +88,23 @@ pub fn Rings.members(self, start: Int) -> List<Int> {
 
 // A label for each number, which is the same for two numbers exactly when they're in one ring.
 pub spec fn Rings.labels(self) -> [Int] { @layout.labels }
+
+// The labels as they were after some of the merges.
+pub spec fn Rings.labels_after(self, count: Int) -> [Int] {
+  if @history.get(count) is some(stage) { stage.layout.labels } else { @labels() }
+}
+
+spec data Stage { next: List<Int>, layout: Layout }
+
+spec fn leads_to(before: Stage, pair: (Int, Int), after: Stage) -> Bool {
+  (a, b) = pair
+  Stage { next, layout } = before
+  layout.labels.size == next.size
+    and describes(layout, next)
+    and 0 <= a < next.size
+    and 0 <= b < next.size
+    and after.next == next.with_item_at(a, next[b]).with_item_at(b, next[a])
+}
 
 // For each number: its ring's label, its ring's size, and its seat, which counts round the ring
 // from 0.

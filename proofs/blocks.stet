@@ -87,3 +87,85 @@ proof fn pass_fits(passes: Int, width: Int, covered: Int) {
   claim passes < growth and covered + width == (passes + 1) * width
   claim 3 * (covered + width) - (passes + 1) <= growth * (3 * width - 1)
 }
+
+proof fn all_grew(levels: [Level], earlier: [Level], depth: Int, turn: Int) {
+  require levels.size == earlier.size, 0 <= depth <= levels.size, are_before(earlier, turn)
+  require have_grown(levels[..depth], earlier[..depth], turn),
+    identical(levels[depth..], earlier[depth..])
+  claim have_grown(levels, earlier, turn) and are_before(levels, turn + 1)
+}
+
+proof fn past_still_agrees(
+  levels: [Level],
+  cells: Forest,
+  other: [Level],
+  other_cells: Forest,
+  turn: Int,
+) {
+  require all_agreed(levels, cells, turn)
+  require have_grown(other, levels, turn) or have_grown(levels, other, turn)
+  require other_cells.grew_from(cells, turn) or cells.grew_from(other_cells, turn)
+  claim all_agreed(other, other_cells, turn)
+
+  same_past(cells, other_cells, turn)
+  prove every i in 0..levels.size { levels[i].forest.has_past_of(other[i].forest, turn) } by {
+    same_past(levels[i].forest, other[i].forest, turn)
+  }
+}
+
+proof fn same_past(one: Forest, other: Forest, turn: Int) {
+  require one.grew_from(other, turn) or other.grew_from(one, turn)
+  claim one.has_past_of(other, turn)
+
+  if one.grew_from(other, turn) {
+    past_is_kept(one, other, turn)
+  } else {
+    past_is_kept(other, one, turn)
+  }
+}
+
+proof fn past_is_present(levels: [Level], cells: Forest, turn: Int) {
+  require turn >= 0,
+    all_agreed(levels, cells, turn),
+    are_before(levels, turn),
+    cells.is_before(turn)
+  claim all_agree(levels, cells.roots())
+
+  prove cells.roots_before(turn) == cells.roots()
+  prove every level in levels { level.forest.roots_before(turn) == level.forest.roots() }
+}
+
+proof fn levels_are_restored(start: [Level], middle: [Level], end: [Level], turn: Int) {
+  require turn >= 0, have_grown(middle, start, turn), are_before(start, turn)
+  require have_grown(middle, end, turn), are_before(end, turn)
+  claim total_joins(start) == total_joins(end)
+
+  prove every i in 0..start.size { start[i].forest.roots() == end[i].forest.roots() } by {
+    past_is_kept(middle[i].forest, start[i].forest, turn)
+    past_is_kept(middle[i].forest, end[i].forest, turn)
+    prove start[i].forest.roots_before(turn) == end[i].forest.roots_before(turn)
+  }
+
+  same_joins(start, end)
+}
+
+proof fn new_level_agrees(levels: [Level], level: Level, cells: Forest, turn: Int) {
+  require all_agreed(levels, cells, turn), level.forest.journal.is_empty()
+  require level.forest.roots() == range_list(0, 2 * cells.roots().size)
+  claim all_agreed(levels + [level], cells, turn)
+}
+
+pub proof fn turn_ends(blocks: Blocks, cells: Forest, turn: Int) {
+  require blocks.agreed_until(cells, turn),
+    all_agree(blocks.levels, cells.roots()),
+    cells.is_before(turn + 1)
+  claim blocks.agrees_with(cells, turn + 1)
+
+  prove cells.roots_before(turn + 1) == cells.roots()
+  prove every level in blocks.levels { level.forest.roots_before(turn + 1) == level.forest.roots() }
+}
+
+pub proof fn turn_reopens(blocks: Blocks, cells: Forest, turn: Int) {
+  require blocks.agrees_with(cells, turn + 1)
+  claim blocks.agreed_until(cells, turn)
+}

@@ -1,23 +1,24 @@
 // The lemmas behind the claims in equated.stet.
 part of equated
 
-// A tie between positions says the same as one between the places where its stretches start.
-proof fn places_match(tie: Tie, size: Int, start: Int) {
-  require tie.fits(size),
-    start == if tie.is_reversed { 2 * size - tie.second - tie.length } else { tie.second }
-  claim every labels: List<Int> {
-    if labels.size == size {
-      tie.holds_in(labels) == honors(labels, tie.first, start, tie.length)
-    }
-  }
+proof fn writes_are_logged<T: Owned>(cells: Cells, log: [Declaration<T>]) {
+  require follows(cells, facts_of(log))
+  claim are_logged(cells.writes, log)
+
+  writes_are_facts(cells, facts_of(log))
 }
 
 proof fn values_are_kept<T: Owned + Equal>(before: EquatedArray<T>, after: EquatedArray<T>) {
   require is_merged(after.grouping(), before.grouping()),
     after.cells.writes == before.cells.writes,
-    identical(after.log, before.log),
+    before.log.is_prefix_of(after.log),
     keeps_values(before.grouping(), after.grouping(), before.cells.writes, before.log)
   claim after.keeps_values_of(before)
+
+  writes_reach_roots(after.cells)
+  prove every p in 0..after.size() {
+    identical(after.known(p), value_shown(after.grouping(), before.cells.writes, before.log, p))
+  }
 }
 
 proof fn firsts_match_leaders(labels: [Int]) {

@@ -58,6 +58,109 @@ proof fn join_is_recorded(journal: [Join], history: [Shape], join: Join, parent:
   }
 }
 
+proof fn undone_is_recorded(journal: [Join], history: [Shape]) {
+  require history.size == journal.size + 1, records(journal, history), journal.size > 0
+
+  spec last = journal.size - 1
+  claim records(journal[..last], history[..last + 1])
+
+  recorded_join(journal, history, last)
+  prove every i in 0..last {
+    history[last].links.get(journal[i].child) == history[last + 1].links.get(journal[i].child)
+  } by {
+    recorded_join(journal, history, i)
+    stays_below(journal, history, journal[i].child, i + 1, last)
+  }
+}
+
+proof fn stays_below(journal: [Join], history: [Shape], node: Int, count: Int, later: Int) {
+  require history.size == journal.size + 1, records(journal, history)
+  require 0 <= count <= later <= journal.size, not is_root(history[count].roots, node)
+  decreases later
+  claim not is_root(history[later].roots, node)
+
+  if later > count {
+    stays_below(journal, history, node, count, later - 1)
+    recorded_join(journal, history, later - 1)
+  }
+}
+
+// A join puts its child, which was a root, under another root.
+pub proof fn join_attaches(forest: Forest, index: Int) {
+  require 0 <= index < forest.journal.size
+
+  spec child = forest.journal[index].child
+  spec before = forest.roots_after(index)
+  claim is_root(before, child) and not is_root(forest.roots(), child)
+  claim forest.links.get(child) is some(link)
+    and is_root(before, link - 1)
+    and link - 1 != child
+    and is_attached(before, forest.roots_after(index + 1), child, link - 1)
+
+  recorded_join(forest.journal, forest.history, index)
+  stays_below(forest.journal, forest.history, child, index + 1, forest.journal.size)
+}
+
+// Trees are only ever joined, so none has split since, and no node has become a root.
+pub proof fn trees_grow(forest: Forest, count: Int, later: Int) {
+  require 0 <= count <= later <= forest.journal.size
+  decreases later
+
+  spec before = forest.roots_after(count)
+  spec after = forest.roots_after(later)
+  claim before.size == forest.roots().size and after.size == before.size
+  claim every node in 0..before.size {
+    is_root(before, before[node]) and after[before[node]] == after[node]
+  }
+
+  claim every node in 0..before.size {
+    if after[node] == node { before[node] == node }
+  }
+
+  if later > count {
+    trees_grow(forest, count, later - 1)
+    join_attaches(forest, later - 1)
+  }
+}
+
+pub proof fn trees_grew_since(forest: Forest, turn: Int) {
+  spec before = forest.roots_before(turn)
+  claim every node in 0..before.size {
+    is_root(before, before[node]) and forest.roots()[before[node]] == forest.roots()[node]
+  }
+
+  trees_grow(forest, forest.joins_before(turn), forest.journal.size)
+}
+
+// A node's root stays the same until that root is put under another.
+proof fn roots_last(forest: Forest, joined_at: [Int], count: Int, node: Int) {
+  require forest.is_joined_at(joined_at),
+    0 <= count <= forest.journal.size,
+    0 <= node < joined_at.size
+
+  spec root = forest.roots_after(count)[node]
+  claim 0 <= root < joined_at.size and count <= joined_at[root] <= forest.journal.size
+  claim every later in count..=joined_at[root] { forest.roots_after(later).get(node) == root }
+
+  trees_grow(forest, count, forest.journal.size)
+  spec until = joined_at[root]
+  if until < forest.journal.size { join_attaches(forest, until) }
+  if until < count { trees_grow(forest, until + 1, count) }
+  prove count <= until and is_root(forest.roots_after(until), root)
+  prove every later in count..=until { forest.roots_after(later).get(node) == root } by {
+    trees_grow(forest, count, later)
+    trees_grow(forest, later, until)
+  }
+}
+
+// Joins don't change what came before their turn.
+pub proof fn past_is_kept(forest: Forest, earlier: Forest, turn: Int) {
+  require forest.grew_from(earlier, turn)
+  claim forest.has_past_of(earlier, turn)
+
+  prove every past in 0..=turn { forest.joins_before(past) == earlier.joins_before(past) }
+}
+
 proof fn join_is_counted(before: [Int], after: [Int], child: Int, parent: Int) {
   require is_root(before, child), is_root(before, parent), child != parent
   claim if is_attached(before, after, child, parent) { join_count(after) == join_count(before) + 1 }

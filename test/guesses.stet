@@ -49,7 +49,7 @@ fn withdraw_old_and_then_new() {
   var array = EquatedArray<Int>.new(size)
   for position in 1..size { array.tie(position - 1, position, 1) }
   array.withdraw(List.filled_by(size / 2, k => 2 * k + 1))
-  check(array.group_count() == size / 2 + 1, "the groups with half the ties")
+  check(array.groups().size == size / 2 + 1, "the groups with half the ties")
   for k in reverse 1..size / 2 { array.withdraw([2 * k]) }
   check(array.group_count() == size and array.declarations().is_empty(), "the groups with none")
 }

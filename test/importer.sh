@@ -12,7 +12,8 @@ stet add "$package" me/equated >added.txt 2>&1 || { cat added.txt; exit 1; }
 if grep -E 'unproved|could panic|may not terminate' added.txt; then exit 1; fi
 
 # A program proves the package's claims again for its own type of value. This one's == could
-# overflow, so they mustn't assume that it returns.
+# overflow, so they mustn't assume that it returns. It makes every kind of call, since the release
+# is also refused if a `proved require` that it reaches calls ordinary code, even `size()`.
 cat >src/main.stet <<'END'
 import me/equated { EquatedArray }
 
@@ -28,8 +29,15 @@ fn main() {
   array.set(3, Shade { level: 6 })
   array.tie_reversed(0, 0, 4)
   Console.print("{array.groups()}, {array.free_choices()} free")
+
+  array.set(1, Shade { level: 9 })
+  if array.why_refused(0, 1, 1) is :conflict(clash) { array.withdraw([clash.later]) }
+  is_accepted = array.why_refused_reversed(0, 0, 2) is :accepted
+  reasons = (array.why_tied(0, 3)?.size else 0, array.why_value(1)?.write else 0)
+  Console.print("{array.declarations().size} of {array.last_number()} stand, {is_accepted}, {reasons}")
 }
 END
 
 stet release
-test "$(out/main)" = "[[0, 3], [1, 2]], 1 free"
+test "$(out/main)" = "[[0, 3], [1, 2]], 1 free
+3 of 4 stand, true, (1, 0)"
