@@ -63,3 +63,17 @@ pub proof fn likeness_spreads<T: Owned + Equal>(
   spec (a, b, c) = (written(log, i), written(log, j), written(log, k))
   claim if a is not none and are_alike(a, b) and are_alike(a, c) { are_alike(b, c) }
 }
+
+pub proof fn likeness_of_writes<T: Owned + Equal>(
+  log: [Declaration<T>],
+  i: Declaration<T>,
+  j: Declaration<T>,
+  k: Declaration<T>,
+) {
+  require has_consistent_equality(log), any each in log { identical(i, each) }
+  require any each in log { identical(j, each) }
+  require any each in log { identical(k, each) }
+
+  spec (a, b, c) = (value_of(i), value_of(j), value_of(k))
+  claim if a is not none and are_alike(a, b) and are_alike(a, c) { are_alike(b, c) }
+}

@@ -9,14 +9,19 @@ must terminate
 part proofs/equated
 
 import ./blocks { Blocks, joins_are_few, turn_ends, turn_reopens }
-import ./cells { Cells, are_logged, is_merged, keeps_values, value_shown, writes_reach_roots }
+import ./cells {
+  Cells, are_logged, is_merged, keeps_values, value_shown, write_shown, writes_reach_roots,
+}
 import ./chains { firsts, group_is_listed, group_of, includes, is_first }
 import ./counting { count_at_most }
-import ./declarations { are_alike, are_equal, has_consistent_equality, value_at, written }
+import ./declarations {
+  are_alike, are_equal, has_consistent_equality, likeness_of_writes, likeness_spreads, value_at,
+  value_of, written,
+}
 import ./facts {
   Fact, fact_of, facts_of, follows, follows_has_declared_joins, joins_are_declared, nothing_follows,
-  places_match, refusal_follows, second_place, tie_follows, write_follows, fact_is_undone,
-  writes_are_facts,
+  places_match, refusal_follows, second_place, tie_follows, ties_are_facts, ties_hold,
+  facts_make_groups, write_follows, write_is_shown, fact_is_undone, writes_are_facts,
 }
 import ./forest { Forest }
 import ./logarithm { log2 }
@@ -90,6 +95,9 @@ pub data Clash { earlier: Int, later: Int, chain: List<Step> }
 pub fn EquatedArray.new(size: Size) -> EquatedArray<T> {
   claim result.grouping() == range_list(0, size)
   claim every p in 0..size { result.known(p) is none }
+  claim result.declarations().is_empty()
+    and result.last_number() == 0
+    and result.shows_every_write()
 
   cells = Cells.new(size)
   proof nothing_follows(cells, [])
@@ -241,7 +249,13 @@ pub fn EquatedArray.set(edit self, position: Int, take value: T) fails Refusal {
     }
   }
 
-  claim if fails { identical(self, old self) }
+  claim if succeeds {
+    @declares(:set(position, old value), old self)
+  } else {
+    identical(self, old self)
+  }
+
+  claim if (old self).shows_every_write() { @shows_every_write() }
   claim Forest.parent.calls.size <= log2(old @size()) + 1
   claim Forest.root.calls.size <= 1 and @block_joins() == old @block_joins()
 
@@ -268,6 +282,14 @@ pub fn EquatedArray.tie(edit self, first: Int, second: Int, length: Int) fails R
     Forest.root.calls.size <= 6 * max(length, 0) and @block_joins() == old @block_joins()
   }
 
+  claim if succeeds {
+    @declares(:tie(first, second, length), old self)
+  } else {
+    @has_declarations_of(old self)
+  }
+
+  claim @keeps_writes_of(old self)
+
   @add_tie(@next_number(), first, second, length, is_reversed: false, is_checked: true)
 }
 
@@ -292,20 +314,61 @@ pub fn EquatedArray.tie_reversed(edit self, first: Int, second: Int, length: Int
     Forest.root.calls.size <= 6 * max(length, 0) and @block_joins() == old @block_joins()
   }
 
+  claim if succeeds {
+    @declares(:tie_reversed(first, second, length), old self)
+  } else {
+    @has_declarations_of(old self)
+  }
+
+  claim @keeps_writes_of(old self)
+
   @add_tie(@next_number(), first, second, length, is_reversed: true, is_checked: true)
 }
 
 // Withdraws the declarations that have these numbers. The array is then as if only the others had
 // been made. It takes about as long as making every declaration since the oldest of these again.
 pub fn EquatedArray.withdraw(edit self, numbers: [Int]) fails NotStanding {
+  claim fails == any number in numbers { not (old self).stands(number) }
+  claim if fails NotStanding { number } {
+    numbers.first_where(each => not (old self).stands(each)) == number
+  }
+
+  claim if fails { identical(self, old self) }
+  claim if succeeds {
+    identical(
+      @declarations(),
+      (old self).declarations().filter(each => not numbers.has(each.number)),
+    )
+  }
+
+  claim @last_number() == old @last_number() and @size() == old @size()
+  claim @keeps_writes_of(old self)
+  claim terminates
+
   var oldest = @log.size
-  for number in numbers {
+  for done, number in numbers {
+    invariant every given in numbers[..done] { @stands(given) }
+    invariant 0 <= oldest <= @log.size
+      and every kept in @log[..oldest] { not numbers[..done].has(kept.number) }
+
     oldest = min(oldest, @turn_of(number) else fail NotStanding { number })
   }
 
   proof writes_are_facts(@cells, facts_of(@log))
   undone = @undo_since(oldest)
-  @redo(undone, Set.of(numbers))
+  spec (kept, waiting) = (@log, undone.reversed())
+  withdrawn = Set.of(numbers)
+  @redo(undone, withdrawn)
+  proof {
+    filter_join(kept, waiting, each => not numbers.has(each.number))
+    filter_all(kept, each => not numbers.has(each.number))
+    filter_same(
+      waiting,
+      each => not numbers.has(each.number),
+      each => not withdrawn.has(each.number),
+    )
+    withdrawal_keeps_writes(old self, self)
+  }
 }
 
 // Takes back the declarations from a turn on, and returns them, newest first.
@@ -427,6 +490,11 @@ fn steps<T: Owned>(cells: Cells, log: [Declaration<T>], from: Int, to: Int) -> L
 }
 
 fn EquatedArray.turn_of(self, number: Int) -> Size? {
+  claim (result is not none) == @stands(number)
+  claim if result is some(turn) {
+    turn < @log.size and every earlier in @log[..turn] { earlier.number != number }
+  }
+
   turn = @log.partition_point(declaration => declaration.number < number)
   if @log.get(turn)?.number == number { turn } else { none }
 }
@@ -459,6 +527,7 @@ fn EquatedArray.add_write(edit self, number: Int, position: Int, take value: T, 
     identical(self, old self)
   }
 
+  claim if is_checked and (old self).shows_every_write() { @shows_every_write() }
   claim Forest.parent.calls.size <= log2(old @size()) + 1
   claim Forest.root.calls.size <= 1 and @block_joins() == old @block_joins()
 
@@ -508,8 +577,10 @@ fn EquatedArray.add_tie(
       if is_reversed { :tie_reversed(first, second, length) } else { :tie(first, second, length) },
     )
   } else {
-    identical(@log, old @log) and @last_number == old @last_number
+    @has_declarations_of(old self)
   }
+
+  claim if is_checked { @keeps_writes_of(old self) }
 
   claim if succeeds {
     Forest.root.calls.size <= 16 * (1 + @block_joins() - old @block_joins())
@@ -536,7 +607,10 @@ fn EquatedArray.add_tie(
   })
 
   prove facts_of(@log) == facts_of(old @log) + [:tie(tie)]
-  proof if is_checked { values_are_kept(old self, self) }
+  proof if is_checked {
+    values_are_kept(old self, self)
+    tie_keeps_writes(old self, self)
+  }
 }
 
 // Returns the place where a tie's second stretch starts, or none if either is outside the array.
@@ -575,6 +649,61 @@ pub proof fn each_group_has_one_leader<T: Owned + Equal>(array: EquatedArray<T>,
   claim any q in 0..array.size() { array.is_leader(q) and array.are_tied(p, q) }
   claim every q in 0..array.size() {
     if array.is_leader(p) and array.is_leader(q) and array.are_tied(p, q) { p == q }
+  }
+}
+
+pub spec fn EquatedArray.stands(self, number: Int) -> Bool {
+  any declaration in @log { declaration.number == number }
+}
+
+// The statement was added to those that stood, with the next number.
+pub spec fn EquatedArray.declares(self, statement: Statement<T>, before: EquatedArray<T>) -> Bool {
+  @last_number == min(before.last_number + 1, max_number)
+    and identical(@log, before.log + [Declaration { number: @last_number, statement }])
+}
+
+pub spec fn EquatedArray.has_declarations_of(self, other: EquatedArray<T>) -> Bool {
+  identical(@log, other.log) and @last_number == other.last_number
+}
+
+// Each standing write's position shows its value, or an equal one. A new array is like this.
+pub spec fn EquatedArray.shows_every_write(self) -> Bool {
+  every declaration in @log {
+    if declaration.statement is :set(position, value) { are_alike(@known(position), some(value)) }
+  }
+}
+
+// If the array was like that before, it still is, unless `==` is inconsistent.
+pub spec fn EquatedArray.keeps_writes_of(self, before: EquatedArray<T>) -> Bool {
+  if before.shows_every_write() and has_consistent_equality(before.log) { @shows_every_write() }
+}
+
+// Whatever has been withdrawn, the groups are the smallest that honor the standing ties, and each
+// value comes from a standing write in its group.
+pub proof fn only_what_stands_counts<T: Owned + Equal>(array: EquatedArray<T>) {
+  spec facts = facts_of(array.log)
+  spec groups = array.grouping()
+  claim ties_hold(facts, groups) and every fact in facts { fact.fits(groups.size) }
+  claim every labels: List<Int> {
+    if labels.size == groups.size and ties_hold(facts, labels) { includes(labels, groups) }
+  }
+
+  claim every p in 0..groups.size {
+    if array.known(p) is some(shown) {
+      any declaration in array.log {
+        declaration.statement is :set(position, value)
+          and identical(value, shown)
+          and groups.get(position) == groups[p]
+      }
+    }
+  }
+
+  ties_are_facts(array.cells, facts)
+  writes_are_facts(array.cells, facts)
+  prove every labels: List<Int> {
+    if labels.size == groups.size and ties_hold(facts, labels) { includes(labels, groups) }
+  } by {
+    facts_make_groups(array.cells, facts, labels)
   }
 }
 

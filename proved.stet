@@ -3,7 +3,9 @@ part proofs/laws
 
 import ./chains { firsts, group_of, includes, is_first }
 import ./counting { count_at_most }
-import ./equated { EquatedArray, Tie, block_joins_are_few }
+import ./declarations { has_consistent_equality }
+import ./equated { Declaration, EquatedArray, Tie, block_joins_are_few, only_what_stands_counts }
+import ./facts as facts
 import ./forest { Forest }
 import ./logarithm { log2 }
 
@@ -30,6 +32,9 @@ fn use_each_call<T: Owned + Equal + Copy>(value: T) {
   array.tie_reversed(0, 0, 2)
   _ = (array.values(), array.are_tied(0, 1), array.group_count(), array.free_choices())
   _ = (array.group(0), array.groups())
+  _ = (array.why_tied(0, 1), array.why_value(1))
+  _ = (array.why_refused(0, 1, 1), array.why_refused_reversed(0, 0, 2))
+  array.withdraw([array.last_number(), array.declarations().size])
 }
 
 // The laws below are about several calls, and make only those that the package's users can.
@@ -39,6 +44,7 @@ pub type Call = tie(Int, Int, Int) | tie_reversed(Int, Int, Int) | set(Int, Int)
 // Makes one call. The claims of `make_all` say the same of a list of them.
 pub fn make(edit array: EquatedArray<Int>, call: Call) {
   claim extends(array, old array)
+  claim if fails { extends(old array, array) }
   claim if succeeds {
     call.holds_in(array) and is_closure((old array).grouping(), [call], array.grouping())
   }
@@ -53,6 +59,7 @@ pub fn make(edit array: EquatedArray<Int>, call: Call) {
     Forest.root.calls.size <= 6 * array.size() and array.block_joins() == (old array).block_joins()
   }
 
+  proof integers_are_consistent(array)
   match call {
     :tie(first, second, length) => array.tie(first, second, length)
     :tie_reversed(first, second, length) => array.tie_reversed(first, second, length)
@@ -120,8 +127,62 @@ pub fn order_is_ignored(array: EquatedArray<Int>, calls: [Call], reordered: [Cal
   make_all(edit other, reordered) catch _ { return false }
 
   // Each array now extends the other.
-  proof if is_permutation(calls, reordered) {
-    hold_in_any_order(reordered, calls, other)
+  proof if is_permutation(calls, reordered) { hold_in_any_order(reordered, calls, other) }
+  read_alike(one, other)
+}
+
+// After a withdrawal, a new array accepts the declarations that stand. The two then accept the same
+// later calls, and every way of reading them gives the same answer.
+pub fn withdrawing_is_starting_again(
+  array: EquatedArray<Int>,
+  numbers: [Int],
+  later: [Call],
+) -> Bool {
+  // That condition holds of a new array, and every call keeps it.
+  claim if array.shows_every_write() { result }
+
+  var one = copy array
+  proof integers_are_consistent(array)
+  one.withdraw(numbers) catch _ { return true }
+
+  var other = EquatedArray<Int>.new(one.size())
+  standing = one.declarations().map(declaration => call_of(declaration))
+  proof if array.shows_every_write() { standing_calls_hold(one, standing) }
+  make_all(edit other, standing) catch _ { return false }
+  proof if array.shows_every_write() { nothing_else_holds(one, other, standing) }
+  for call in later {
+    invariant if array.shows_every_write() { extends(one, other) and extends(other, one) }
+
+    if not make_on_both(edit one, edit other, call) { return false }
+  }
+
+  read_alike(one, other)
+}
+
+// Returns whether both arrays accept the call, or both refuse it.
+fn make_on_both(edit one: EquatedArray<Int>, edit other: EquatedArray<Int>, call: Call) -> Bool {
+  claim if extends(old one, old other) and extends(old other, old one) {
+    result and extends(one, other) and extends(other, one)
+  }
+
+  var is_one_refused = false, is_other_refused = false
+  make(edit one, call) catch _ { is_one_refused = true }
+  make(edit other, call) catch _ { is_other_refused = true }
+  is_one_refused == is_other_refused
+}
+
+fn call_of(declaration: Declaration<Int>) -> Call {
+  match declaration.statement {
+    :tie(first, second, length) => :tie(first, second, length)
+    :tie_reversed(first, second, length) => :tie_reversed(first, second, length)
+    :set(position, value) => :set(position, value)
+  }
+}
+
+fn read_alike(one: EquatedArray<Int>, other: EquatedArray<Int>) -> Bool {
+  claim if extends(one, other) and extends(other, one) { result }
+
+  proof if extends(one, other) and extends(other, one) {
     same_groups(one.grouping(), other.grouping())
     no_more_free(one, other)
     no_more_free(other, one)

@@ -21,6 +21,89 @@ proof fn values_are_kept<T: Owned + Equal>(before: EquatedArray<T>, after: Equat
   }
 }
 
+proof fn tie_keeps_writes<T: Owned + Equal>(before: EquatedArray<T>, after: EquatedArray<T>) {
+  require after.keeps_values_of(before), after.grouping().size == before.grouping().size
+  require after.log.size == before.log.size + 1, before.log.is_prefix_of(after.log)
+  require after.log[before.log.size].statement is not :set(_, _),
+    after.cells.writes == before.cells.writes
+  claim after.keeps_writes_of(before)
+
+  if before.shows_every_write() and has_consistent_equality(before.log) {
+    prove every turn, declaration in before.log {
+      if declaration.statement is :set(position, value) {
+        are_alike(after.known(position), some(value))
+      }
+    } by {
+      if declaration.statement is :set(position, _) {
+        spec writes = before.cells.writes
+        prove identical(
+          after.known(position),
+          value_shown(after.grouping(), writes, before.log, position),
+        )
+        likeness_spreads(
+          before.log,
+          write_shown(before.grouping(), writes, position),
+          write_shown(after.grouping(), writes, position),
+          turn,
+        )
+      }
+    }
+  }
+}
+
+// A write and the one that its group now shows were in one group before, and like its value.
+proof fn withdrawal_keeps_writes<T: Owned + Equal>(
+  before: EquatedArray<T>,
+  after: EquatedArray<T>,
+) {
+  require after.grouping().size == before.grouping().size
+  require every declaration in after.log {
+    any earlier in before.log { identical(declaration, earlier) }
+  }
+
+  claim after.keeps_writes_of(before)
+
+  if before.shows_every_write() and has_consistent_equality(before.log) {
+    groups_split(before, after)
+    prove every turn, declaration in after.log {
+      if declaration.statement is :set(position, value) {
+        are_alike(after.known(position), some(value))
+      }
+    } by {
+      if declaration.statement is :set(position, _) {
+        spec facts = facts_of(after.log)
+        write_is_shown(after.cells, facts, turn, position)
+        writes_are_facts(after.cells, facts)
+        spec shown = write_shown(after.grouping(), after.cells.writes, position) else 0
+        if after.log[shown].statement is :set(source, _) {
+          prove after.grouping()[source] == after.grouping()[position]
+          prove identical(before.known(source), before.known(position))
+          prove are_alike(before.known(position), value_of(after.log[shown]))
+          prove are_alike(before.known(position), value_of(declaration))
+          spec was_shown = write_shown(before.grouping(), before.cells.writes, position) else 0
+          likeness_of_writes(before.log, before.log[was_shown], after.log[shown], declaration)
+        }
+      }
+    }
+  }
+}
+
+proof fn groups_split<T: Owned + Equal>(before: EquatedArray<T>, after: EquatedArray<T>) {
+  require after.grouping().size == before.grouping().size
+  require every declaration in after.log {
+    any earlier in before.log { identical(declaration, earlier) }
+  }
+
+  claim includes(before.grouping(), after.grouping())
+
+  ties_are_facts(before.cells, facts_of(before.log))
+  prove every earlier in before.log {
+    if fact_of(earlier.statement) is :tie(tie) { tie.holds_in(before.grouping()) }
+  }
+
+  facts_make_groups(after.cells, facts_of(after.log), before.grouping())
+}
+
 proof fn firsts_match_leaders(labels: [Int]) {
   require every label in labels { labels.get(label) == label }
   claim firsts(labels, labels.size).size

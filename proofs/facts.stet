@@ -114,8 +114,29 @@ pub proof fn fact_is_undone(
   prove has_declared_joins(after, facts[..turn])
 }
 
-// Every write in the cells is a fact about a position in its group, and every such fact's group has
-// a write.
+pub proof fn ties_are_facts(cells: Cells, facts: [Fact]) {
+  require follows(cells, facts)
+  claim ties_hold(facts, cells.roots())
+
+  prove every turn, fact in facts {
+    if fact is :tie(tie) { tie.holds_in(cells.roots()) }
+  } by {
+    trees_grew_since(cells.forest, turn + 1)
+    prove took_effect(cells, fact, turn)
+  }
+}
+
+// No two positions are in one group unless the ties put them there.
+pub proof fn facts_make_groups(cells: Cells, facts: [Fact], labels: [Int]) {
+  require follows(cells, facts), labels.size == cells.roots().size, ties_hold(facts, labels)
+  claim includes(labels, cells.roots())
+
+  prove has_declared_joins(cells, facts)
+
+  joins_make_groups(cells, labels, cells.joins().size)
+}
+
+// Every write in the cells is a fact about a position in its group.
 pub proof fn writes_are_facts(cells: Cells, facts: [Fact]) {
   require follows(cells, facts)
   claim every fact in facts { fact.fits(cells.size()) }
@@ -134,6 +155,16 @@ pub proof fn writes_are_facts(cells: Cells, facts: [Fact]) {
   } by {
     trees_grew_since(cells.forest, write else 0)
   }
+}
+
+pub proof fn write_is_shown(cells: Cells, facts: [Fact], turn: Int, position: Int) {
+  require follows(cells, facts), facts.get(turn) is some(:write(written)) and written == position
+  claim cells.roots().get(position) is some(root) and cells.writes.get(root) is some(some(_))
+
+  prove took_effect(cells, facts[turn], turn)
+
+  trees_grew_since(cells.forest, turn)
+  writes_reach_roots(cells)
 }
 
 pub proof fn hops_are_declared(cells: Cells, facts: [Fact], hop: Hop) {

@@ -36,3 +36,39 @@ proof fn no_more_free(one: EquatedArray<Int>, other: EquatedArray<Int>) {
     p => other.grouping().get(p) else p,
   )
 }
+
+proof fn integers_are_consistent(array: EquatedArray<Int>) {
+  claim has_consistent_equality(array.declarations())
+}
+
+proof fn standing_calls_hold(array: EquatedArray<Int>, calls: [Call]) {
+  spec log = array.declarations()
+
+  require array.shows_every_write(),
+    calls.size == log.size,
+    every i, call in calls { call == call_of(log[i]) }
+
+  claim all_hold(calls, array)
+
+  only_what_stands_counts(array)
+  prove every i, call in calls { call.holds_in(array) } by {
+    prove facts.facts_of(log)[i] == facts.fact_of(log[i].statement)
+  }
+}
+
+proof fn nothing_else_holds(array: EquatedArray<Int>, other: EquatedArray<Int>, calls: [Call]) {
+  spec log = array.declarations()
+
+  require calls.size == log.size, every i, call in calls { call == call_of(log[i]) }
+  require all_hold(calls, other), other.grouping().size == array.grouping().size
+
+  claim extends(other, array)
+
+  only_what_stands_counts(array)
+  prove every i in 0..log.size { calls[i].holds_in(other) }
+  prove facts.ties_hold(facts.facts_of(log), other.grouping())
+  prove includes(other.grouping(), array.grouping())
+  prove every declaration in log {
+    if declaration.statement is :set(position, value) { other.known(position) == value }
+  }
+}
