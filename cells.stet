@@ -380,6 +380,7 @@ pub spec fn Cells.disagree<T: Owned + Equal>(
 ) -> Bool {
   is_root(roots, a)
     and is_root(roots, b)
+    and a != b
     and @writes.get(a) is some(some(x))
     and @writes.get(b) is some(some(y))
     and written(log, x) != written(log, y)

@@ -24,6 +24,10 @@ pub spec fn facts_of<T: Owned>(log: [Declaration<T>]) -> [Fact] {
   log.map(declaration => fact_of(declaration.statement))
 }
 
+pub spec fn facts_with(facts: [Fact], proposed: Tie?) -> [Fact] {
+  if proposed is some(tie) { facts + [:tie(tie)] } else { facts }
+}
+
 pub spec fn Fact.fits(self, size: Int) -> Bool {
   match self {
     :tie(tie) => tie.fits(size)
@@ -35,7 +39,9 @@ pub spec fn Fact.fits(self, size: Int) -> Bool {
 pub spec fn follows(cells: Cells, facts: [Fact]) -> Bool {
   opaque
 
-  (every turn, fact in facts { fact.fits(cells.size()) and took_effect(cells, fact, turn) })
+  (every turn, fact in facts {
+    fact.fits(cells.roots().size) and took_effect(cells, fact, turn)
+  })
     and (every root, write in cells.writes {
       if write is some(turn) {
         facts.get(turn) is some(:write(position)) and cells.roots_before(turn).get(position) == root
@@ -57,7 +63,7 @@ pub spec fn has_declared_joins(cells: Cells, facts: [Fact]) -> Bool {
   opaque
 
   every join in cells.joins() {
-    is_declared(facts, join.turn, cells.size(), join.from, join.to)
+    is_declared(facts, join.turn, cells.roots().size, join.from, join.to)
   }
 }
 

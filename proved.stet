@@ -4,7 +4,9 @@ part proofs/laws
 import ./chains { firsts, group_of, includes, is_first }
 import ./counting { count_at_most }
 import ./declarations { has_consistent_equality }
-import ./equated { Declaration, EquatedArray, Tie, block_joins_are_few, only_what_stands_counts }
+import ./equated {
+  Declaration, EquatedArray, Refusal, Tie, Verdict, block_joins_are_few, only_what_stands_counts,
+}
 import ./facts as facts
 import ./forest { Forest }
 import ./logarithm { log2 }
@@ -157,6 +159,44 @@ pub fn withdrawing_is_starting_again(
   }
 
   read_alike(one, other)
+}
+
+// Asking about a tie gives the outcome that declaring it does.
+pub fn verdict_comes_true(
+  array: EquatedArray<Int>,
+  first: Int,
+  second: Int,
+  length: Int,
+  is_reversed: Bool,
+) -> Bool {
+  claim result
+
+  spec tie = Tie { first, second, length, is_reversed }
+  proof integers_are_consistent(array)
+  verdict = if is_reversed {
+    array.why_refused_reversed(first, second, length)
+  } else {
+    array.why_refused(first, second, length)
+  }
+
+  var trial = copy array
+  {
+    if is_reversed {
+      trial.tie_reversed(first, second, length)
+    } else {
+      trial.tie(first, second, length)
+    }
+  } catch refusal {
+    proof if refusal is :conflict(a, b) { conflict_leaves_no_room(array, tie, a, b) }
+    return foretells(verdict, refusal)
+  }
+
+  proof accepted_tie_has_no_conflict(array, trial, tie)
+  verdict is :accepted
+}
+
+fn foretells(verdict: Verdict, refusal: Refusal) -> Bool {
+  (verdict, refusal) is (:out_of_range, :out_of_range) | (:conflict(_), :conflict(_, _))
 }
 
 // Returns whether both arrays accept the call, or both refuse it.

@@ -104,6 +104,41 @@ proof fn groups_split<T: Owned + Equal>(before: EquatedArray<T>, after: EquatedA
   facts_make_groups(after.cells, facts_of(after.log), before.grouping())
 }
 
+proof fn trial_has_no_conflict<T: Owned + Equal>(
+  array: EquatedArray<T>,
+  tie: Tie,
+  roots: List<Int>,
+) {
+  spec (writes, log) = (array.cells.writes, array.log)
+
+  require includes(roots, array.grouping()),
+    tie.holds_in(roots),
+    keeps_values(array.grouping(), roots, writes, log)
+
+  claim not has_consistent_equality(log) or array.has_room_for(tie)
+
+  if has_consistent_equality(log) {
+    prove every a in 0..roots.size {
+      every b in 0..roots.size {
+        if roots[a] == roots[b] {
+          array.known(a) is none
+            or array.known(b) is none
+            or are_alike(array.known(a), array.known(b))
+        }
+      }
+    } by {
+      spec (x, y, shared) = (
+        write_shown(array.grouping(), writes, a),
+        write_shown(array.grouping(), writes, b),
+        write_shown(roots, writes, a),
+      )
+      likeness_spreads(log, x, shared, x)
+      likeness_spreads(log, y, shared, y)
+      likeness_spreads(log, shared, x, y)
+    }
+  }
+}
+
 proof fn firsts_match_leaders(labels: [Int]) {
   require every label in labels { labels.get(label) == label }
   claim firsts(labels, labels.size).size

@@ -72,3 +72,21 @@ proof fn nothing_else_holds(array: EquatedArray<Int>, other: EquatedArray<Int>, 
     if declaration.statement is :set(position, value) { other.known(position) == value }
   }
 }
+
+proof fn conflict_leaves_no_room(array: EquatedArray<Int>, tie: Tie, a: Int, b: Int) {
+  require array.would_conflict(tie, a, b)
+  claim not array.has_room_for(tie)
+}
+
+proof fn accepted_tie_has_no_conflict(
+  before: EquatedArray<Int>,
+  after: EquatedArray<Int>,
+  tie: Tie,
+) {
+  require after.adds(tie, before), after.keeps_values_of(before)
+  claim every a in 0..before.size() {
+    every b in 0..before.size() { not before.would_conflict(tie, a, b) }
+  }
+
+  integers_are_consistent(before)
+}
