@@ -7,7 +7,7 @@ import ./declarations { has_consistent_equality }
 import ./equated {
   Declaration, EquatedArray, Refusal, Tie, Verdict, block_joins_are_few, only_what_stands_counts,
 }
-import ./facts as facts
+import ./facts
 import ./forest { Forest }
 import ./logarithm { log2 }
 
