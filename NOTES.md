@@ -9,7 +9,7 @@ None.
 3. A tie or write is refused as a conflict exactly when it would give one group two different values.
 4. A refused call or a question changes nothing, including the numbering.
 5. The count of free choices is exact.
-6. Declaring long ties over and over doesn't cost me a visit to every cell each time, if they're accepted.
+6. Declaring long ties over and over doesn't cost me a visit to every cell each time, if they're accepted and not withdrawn.
 7. Reading or writing one position stays quick, whatever ties came before.
 8. Ties and writes that are accepted in one order are accepted in any other, with the same values, groups and counts.
 9. Every position is listed in exactly one group, with just the positions that are tied to it.
@@ -24,6 +24,7 @@ None.
 - Holding equal values doesn't tie two positions. Tying them is allowed, and so is writing the value that a group already has.
 - A tie of length 0 is accepted and ties nothing, if both its starts are from 0 to the array's size.
 - Values are compared by `==`. So a NaN conflicts with another NaN, and a group that's given both 0.0 and -0.0 shows just one of them.
-- An `==` that means "close enough" is unsupported, beyond rule 10.
+- An `==` that means "close enough" is unsupported, beyond rule 10. With one, a withdrawal still removes just the declarations that it names.
+- Rule 11 stops at the largest Int, which would take centuries of calls to reach. Later declarations would all get that number, since rules 3 and 10 allow neither a refusal nor a panic.
 - The positions in a `:conflict` are members of the two groups that disagree. They needn't be inside the tie's stretches, or be where the values were written.
 - On a million cells with 100,000 long ties, a reason takes a second or two at most.

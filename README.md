@@ -21,8 +21,52 @@ fn main() {
 
 demo/main.stet is a longer example, which restores a damaged woven border.
 
+## Finding a wrong guess
+Every tie or write that's accepted is a *declaration*, and gets the next number, from 1. When a call is refused, ask why, and withdraw the declaration that's to blame:
+
+```stet
+import me/equated { EquatedArray }
+
+fn main() {
+  var strip = EquatedArray<Char>.new(20)
+  strip.set(0, 'a')  // This is declaration 1.
+  strip.set(19, 'b')  // 2
+  strip.tie(0, 5, 1)  // 3
+  strip.tie(19, 10, 1)  // 4, which is only a guess.
+  guess = strip.last_number()
+
+  // Now it turns out that positions 5 and 10 are equal.
+  if strip.why_refused(5, 10, 1) is :conflict(clash) {
+    Console.print("writes {clash.earlier} and {clash.later} would meet")
+    for step in clash.chain {
+      match step.tie {
+        :standing(number) => Console.print("{step.from} to {step.to} by tie {number}")
+        :proposed => Console.print("{step.from} to {step.to} by the new tie")
+      }
+    }
+
+    strip.withdraw([guess])
+  }
+
+  strip.tie(5, 10, 1)  // 5
+  Console.print("{strip.declarations().map(each => each.number)} stand")
+}
+```
+
+It prints:
+
+```text
+writes 1 and 2 would meet
+0 to 5 by tie 3
+5 to 10 by the new tie
+10 to 19 by tie 4
+[1, 2, 3, 5] stand
+```
+
+A write never replaces a different value. To correct one, withdraw the write that `why_value` names, and repeat that until it returns none.
+
 ## Calls
-Positions count from 0, and values can be of any type that has `==`. If you write your own, two values that equal a third have to equal each other. With an `==` that means "close enough", the order of calls matters, and one group can take in values that differ.
+Positions count from 0, and values can be of any type that has `==`. If you write your own, two values that equal a third have to equal each other. An `==` that means "close enough" isn't supported: it causes no panic or hang, but the order of calls matters, and one group can take in values that differ.
 
 | Call | What it does |
 |-|-|
@@ -35,48 +79,67 @@ Positions count from 0, and values can be of any type that has `==`. If you writ
 | `group(position)`, `groups()` | Lists tied positions, in ascending order. An untied position is a group of its own. |
 | `free_choices()` | Counts the groups that have no value yet. |
 | `group_count()`, `size()` | Counts all the groups, or the positions. |
+| `last_number()` | Returns the number of the latest declaration, even if it's been withdrawn, or 0 before the first. |
+| `declarations()` | Lists those that stand, in order. Each has a `number` and a `statement`, which is `:tie(first, second, length)`, `:tie_reversed(first, second, length)` or `:set(position, value)`. |
+| `withdraw(numbers)` | Withdraws any declarations, old or new. The rest keep their numbers, and the array is as if only they had been made. |
+| `why_tied(a, b)` | Returns a chain from `a` to `b`, or none if they aren't tied. |
+| `why_value(position)` | Returns the number of a standing `write`, and a `chain` from its position to this one, or none if there's no value. This also explains a refused write. |
+| `why_refused(first, second, length)`, `why_refused_reversed(…)` | Says how `tie` or `tie_reversed` would turn out: `:accepted`, `:out_of_range` or `:conflict(clash)`. A clash has the numbers of an `earlier` and a `later` write of different values, and a `chain` from the first one's position to the second one's. |
+
+A chain is a list of steps, each starting where the last one ended. A step has two positions, `from` and `to`, and a `tie` that connects them by itself, perhaps through its own overlap. That's `:standing(number)`, or `:proposed` for the tie that you asked about. No position is visited twice, and no two steps in a row name the same tie. It needn't be the shortest chain.
 
 A tie or a write that's refused changes nothing, and fails with a `Refusal`:
 - `:conflict(a, b)`: the tie would connect positions `a` and `b`, which hold different values.
 - `:already_known(position)`: the write would replace a different value.
 - `:out_of_range`: the stretch or position isn't inside the array, or the length is negative.
 
-Reading a position outside the array panics, as an index does. So does giving `new` a negative size.
+A withdrawal that names a number which isn't standing withdraws nothing, and fails with `NotStanding { number }` for the first such number. A number that's given twice counts once.
+
+Reading or asking about a position outside the array panics, as an index does. So does giving `new` a negative size.
 
 ## Speed
-Long ties go through blocks of 8, 64, 512... cells, and skip any two blocks that are known to be tied. On `n` cells, `m` accepted ties take O((m + n log n) log n) time in all, however long they are. A refused tie keeps none of its work, so each one can take time in proportion to its length, and a search that tries many long ties can be quadratic. A write or a read of one position is O(log n), and the counts are O(1). Memory is O(n log n) at most.
+Long ties go through blocks of 8, 64, 512... cells, and skip any two blocks that are known to be tied. On `n` cells, `m` accepted ties take O((m + n log n) log n) time in all, however long they are. A refused tie keeps none of its work, so each one can take time in proportion to its length, and a search that tries many long ties can be quadratic. A write or a read of one position is O(log n), and the counts are O(1). Memory is O(n log n) at most, plus a little for each standing declaration.
 
-On a million cells, a million random ties that average 250,000 cells each take about 3 seconds and 140 MB (test/large.stet).
+A withdrawal undoes every declaration back to the oldest that it names, and makes the others again. So withdrawing the newest costs about what making it did, and any other costs at most about as much as declaring everything again. To withdraw several, name them in one call. A reason takes O(n log n) time at most, and O(n) even if its chain is short.
+
+On a million cells, a million random ties that average 250,000 cells each take about 3 seconds and 500 MB (test/large.stet). Most of that memory is what a withdrawal needs, and a copy of the array copies it too. Among 100,000 long ties, making and withdrawing a short guess takes a microsecond or two, withdrawing the oldest tie takes about as long as they all took, and a reason takes 10 to 200 ms (test/guesses.stet).
 
 ## What's proved
 The answers:
-- Two positions are tied exactly when a chain of accepted ties connects them.
+- Two positions are tied exactly when a chain of standing ties connects them.
 - Ties and writes that are accepted in one order are accepted in any other, and give the same values, groups and counts.
 - A write shows at the positions tied to it, and nowhere else. A tie never loses or changes a value, and only spreads one within its group. So no group ever has two values.
 - A tie or a write inside the array is refused only if it would give one group two different values, and a refusal leaves every position tied as it was, with the value that it had.
 - `group` lists exactly the positions that are tied to one, once each and in ascending order. `groups` lists every such group once, ordered by their first positions.
 - `free_choices` and `group_count` are exact.
-- Every call comes to an end, and none panics unless you read outside the array or ask for a negative size.
+- An accepted tie or write gets the next number, and is added to the list as it was made. A refused one changes neither the list nor the numbering.
+- A withdrawal is refused exactly when a number isn't standing, and then it names the first and changes nothing. Otherwise it removes just the declarations that it names.
+- After a withdrawal, a new array accepts the standing declarations. The two then accept the same later ties and writes, and have the same values, groups and counts.
+- You get a chain exactly when two positions are tied, and a write exactly when a position shows a value. That write stands, and its value is the one that shows. A clash names two standing writes of different values, in order. Every chain is as described above, and cites only standing ties or the proposed one.
+- `why_refused` and `why_refused_reversed` give the outcome that declaring the tie does.
+- Every call comes to an end, and none panics unless you read or ask about a position outside the array or ask for a negative size.
 
 The speed:
 - Looking up the group of a position or a block follows O(log n) links in a tree. `value` and `set` follow at most log2(n) + 1, and `are_tied` twice that. `values` makes one lookup for each position.
-- However long they are, `m` accepted ties make O(m + n log n) lookups in all. A refused tie makes at most six for each cell of its length.
+- However long they are, `m` accepted ties with no withdrawal among them make O(m + n log n) lookups in all. A refused tie makes at most six for each cell of its length.
 
 ### Where the proofs stop
-- They're checked for integers, text, floats and two kinds of record. The law about order and the total of many ties' lookups are only checked for integers.
+- They're checked for integers, text, floats and two kinds of record. Four are only checked for integers: the law about order, the comparison with a new array after a withdrawal, the comparison of `why_refused` with declaring the tie, and the total of many ties' lookups.
+- The numbers stop at the largest Int, which would take centuries to reach. From there on they repeat, so two steps in a row may show the same one.
 - A tie may replace a value with an equal one, such as 0.0 with -0.0. If your own `==` only means "close enough", a tie is proved to leave each group one of its values, but not that they were all equal.
 - They don't cover running out of memory, or a panic or an endless loop in your own type's `==`.
 - The proofs about speed count lookups and links, and no other work.
 
-`stet add` repeats the proofs that rule out panics, and your release repeats some for your type of value. Each can take half a minute the first time.
+`stet add` repeats the proofs that rule out panics, and your release repeats some for your type of value. Each can take up to a minute the first time.
 
 ### Checked at run time
-That the position you give to `value`, `are_tied` or `group` is inside the array, and that the size you give to `new` isn't negative.
+That the position you give to `value`, `are_tied`, `group`, `why_tied` or `why_value` is inside the array, and that the size you give to `new` isn't negative.
 
 ### Only tested
-- The time of all other work, such as making a level of blocks, keeping or undoing a tie's joins, listing groups and reading the counts. test/speed.stet makes the worst calls on a million cells, under a limit on processor time.
-- That the order of calls doesn't matter for floats, with NaNs and both zeros among them.
+- The time of all other work, such as making a level of blocks, withdrawing, finding reasons, listing groups and reading the counts. test/speed.stet and test/guesses.stet make the worst calls on a million cells, under a limit on processor time.
+- That the order of calls doesn't matter for floats, with NaNs and both zeros among them, and that after a withdrawal they're bit for bit those of a new array.
+- That memory doesn't grow with withdrawn declarations (test/guesses.stet).
 - The wording of a refusal.
 - That `stet add` warns of no guard or loop, and that a program with its own `==` can be released (test/importer.sh).
 
-The answers are also compared with a plain model (tests/model.tests). The bound on memory is neither proved nor tested, and the figures under Speed were measured by hand.
+The answers are also compared with a plain model (tests/model.tests). The O(n log n) bound on memory is neither proved nor tested, and the figures under Speed were measured by hand.

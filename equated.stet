@@ -176,10 +176,18 @@ pub fn EquatedArray.groups(self) -> List<List<Int>> {
 
 // Returns the number of the latest tie or write that was accepted, or 0 if there hasn't been one.
 // Withdrawing that declaration doesn't change this.
-pub fn EquatedArray.last_number(self) -> Int { @last_number }
+pub fn EquatedArray.last_number(self) -> Int {
+  claim result == @last_number
+
+  @last_number
+}
 
 // Returns the declarations that stand, in the order they were made.
-pub fn EquatedArray.declarations(self) -> [Declaration<T>] { @log }
+pub fn EquatedArray.declarations(self) -> [Declaration<T>] {
+  claim identical(result, @log)
+
+  @log
+}
 
 // Fills a position, and so every position that's tied to it, now or later.
 pub fn EquatedArray.set(edit self, position: Int, take value: T) fails Refusal {
