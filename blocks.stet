@@ -96,8 +96,6 @@ pub fn Blocks.tie<T: Owned + Equal>(
     is_checked,
   ) catch conflict {
     spec (tried, joined) = (cells, @levels)
-    proof part_is_seen(cells, old cells, log.size, first, second, length)
-    proof all_grew(joined, made, depth, log.size)
     proof past_still_agrees(made, (old cells).forest, joined, cells.forest, log.size)
     @roll_back(edit cells, log.size)
     proof turn_is_undone(old cells, tried, cells, log.size)
@@ -107,11 +105,9 @@ pub fn Blocks.tie<T: Owned + Equal>(
 
   proof part_is_seen(cells, old cells, log.size, first, second, length)
   proof all_grew(@levels, made, depth, log.size)
-  proof past_still_agrees(made, (old cells).forest, @levels, cells.forest, log.size)
   proof still_agree(made, before, cells.roots())
   proof turn_ends(self, cells.forest, log.size)
   proof joins_are_split(made, depth)
-  proof joins_are_split(@levels, depth)
 }
 
 // Takes back the tie that was made at a turn, which has to be the newest.
@@ -139,7 +135,6 @@ fn Blocks.make_levels(edit self, cells: Cells, length: Int, turn: ProofOnly<Int>
   while width <= length {
     invariant 0 <= depth <= @levels.size and width == width_after(@levels, depth)
     invariant depth <= max_levels and width == growth << (3 * depth)
-    invariant @agrees_with(cells.forest, turn)
     decreases length - width
 
     if depth == @levels.size {

@@ -83,12 +83,10 @@ pub fn Cells.write(edit self, root: Int, turn: Size) {
   claim @has_joins_of(old self) and @is_before(turn + 1)
   claim @writes == (old @writes).with_item_at(root, some(turn))
 
-  proof root_is_counted(@roots(), @writes, root)
   @writes[root] = turn
   @counts.free -= 1
   proof write_is_counted(@roots(), old @writes, @writes, root)
   proof write_is_settled(@forest, old @writes, @writes, root)
-  proof present_is_settled(@forest, @writes)
 }
 
 // Takes back the write that was made at a turn, which has to be the newest. If the position already
@@ -111,7 +109,6 @@ pub fn Cells.erase(edit self, position: Int, turn: Size) {
   @writes[root] = none
   proof write_is_counted(@roots(), @writes, old @writes, root)
   @counts.free += 1
-  proof erasure_is_settled(@forest, old @writes, @writes, root, turn)
   proof present_is_settled(@forest, @writes)
 }
 
@@ -238,15 +235,12 @@ pub fn Cells.join_stretches<T: Owned + Equal>(
     honors(@roots(), first, second, length) and is_implied(before, first, second, length, @roots())
   }
 
-  proof values_stay(before, @writes, log)
-  proof tie_begins(self, log.size, first, second, length)
   for offset in 0..length {
-    invariant @writes == old @writes and @is_within(log.size)
-    invariant @adds_part_of(old self, log.size, first, second, length)
     invariant is_merged(@roots(), before) and honors(@roots(), first, second, offset)
-    invariant if is_checked { keeps_values(before, @roots(), @writes, log) }
-    invariant Forest.root.calls.size <= 2 * offset
+
+    // So far nothing is tied that the tie doesn't imply.
     invariant is_implied(before, first, second, length, @roots())
+    invariant Forest.root.calls.size <= 2 * offset
 
     p = position_at(first + offset, @size())
     q = position_at(second + offset, @size())
@@ -270,7 +264,6 @@ pub fn Cells.roll_back(edit self, turn: Size) {
   claim (old self).grew_from(self, turn) and @forest.is_before(turn)
 
   for undone in 0..@forest.journal.size {
-    invariant (old self).grew_from(self, turn)
     invariant @forest.journal.size == old @forest.journal.size - undone
 
     if not @forest.has_join_since(turn) { break }

@@ -77,7 +77,6 @@ pub fn EquatedArray.new(size: Size) -> EquatedArray<T> {
     and result.shows_every_write()
 
   cells = Cells.new(size)
-  proof nothing_follows(cells, [])
   EquatedArray { cells, blocks: Blocks.new(), log: [], last_number: 0 }
 }
 

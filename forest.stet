@@ -153,7 +153,6 @@ pub fn Forest.join_of_each_node(self) -> List<Int> {
 
   var joined_at = List.filled(@links.size, @journal.size)
   for index, join in @journal {
-    invariant joined_at.size == @links.size
     invariant every node, at in joined_at {
       if is_root(@roots_after(index), node) {
         at == @journal.size
@@ -182,7 +181,6 @@ pub fn Forest.meeting(self, joined_at: [Int], a: Int, b: Int) -> (Int, Bool) {
   spec var count = 0
   for step in 0..@journal.size {
     invariant step <= count <= @journal.size and x != y
-    invariant 0 <= x < joined_at.size and 0 <= y < joined_at.size
     invariant @roots_after(count).get(a) == x and @roots_after(count).get(b) == y
 
     proof roots_last(self, joined_at, count, a)

@@ -28,6 +28,7 @@ pub fn path(forest: Forest, pairs: [(Int, Int)], from: Int, to: Int) -> List<Hop
 
   // A path can be as long as the array, which is too deep to recurse. Each hop takes two passes.
   for pass in 0..2 * joined_at.size + pairs.size + 1 {
+    // The hops lead as far as `at`.
     invariant 0 <= at < size and is_path(hops, from, at)
     invariant every hop in hops {
       0 <= hop.from < size and is_implied_by(joins_of(forest.journal, pairs), hop)
@@ -57,7 +58,6 @@ pub fn path(forest: Forest, pairs: [(Int, Int)], from: Int, to: Int) -> List<Hop
       crossing = ahead.pop() else return hops
       hop = Hop { from: at, to: crossing.to, turn: forest.journal[crossing.join].turn }
       proof crossing_is_made(forest, pairs, to, hops, planned, limit, hop)
-      proof join_implies(joins_of(forest.journal, pairs), crossing.join, hop)
       proof path_goes_on(hops, from, hop)
       hops.push(hop)
       at = hop.to
@@ -81,10 +81,9 @@ pub fn shortened(hops: [Hop], joins: ProofOnly<List<Joined>>) -> List<Hop> {
 
   var short = List<Hop>()
   for done, hop in hops {
+    // The short path leads as far as the hops that are done.
     invariant (short.size == 0) == (done == 0)
       and is_path(short, from, hops.get(done - 1)?.to else from)
-    invariant every kept in short { is_implied_by(joins, kept) }
-    invariant every i in 1..short.size { short[i - 1].turn != short[i].turn }
     invariant every kept in short {
       every j in done..hops.size { kept.from != hops[j].to }
     }
@@ -94,7 +93,6 @@ pub fn shortened(hops: [Hop], joins: ProofOnly<List<Joined>>) -> List<Hop> {
       proof hops_add_up(joins, last, hop, longer)
       short[short.size - 1] = longer
     } else {
-      proof path_goes_on(short, from, hop)
       short.push(hop)
     }
   }

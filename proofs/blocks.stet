@@ -72,11 +72,6 @@ proof fn part_is_implied(
   }
 }
 
-proof fn same_joins(a: [Level], b: [Level]) {
-  require a.size == b.size, every i in 0..a.size { a[i].forest.roots() == b[i].forest.roots() }
-  claim total_joins(a) == total_joins(b)
-}
-
 proof fn joins_are_split(levels: [Level], depth: Int) {
   require 0 <= depth <= levels.size
   claim total_joins(levels) == total_joins(levels[..depth]) + total_joins(levels[depth..])
@@ -108,15 +103,14 @@ proof fn past_still_agrees(
   claim all_agreed(other, other_cells, turn)
 
   same_past(cells, other_cells, turn)
-  prove every i in 0..levels.size { levels[i].forest.has_past_of(other[i].forest, turn) } by {
-    same_past(levels[i].forest, other[i].forest, turn)
-  }
+  prove every i in 0..levels.size { levels[i].forest.has_past_of(other[i].forest, turn) }
 }
 
 proof fn same_past(one: Forest, other: Forest, turn: Int) {
   require one.grew_from(other, turn) or other.grew_from(one, turn)
   claim one.has_past_of(other, turn)
 
+  // Either forest may be the older.
   if one.grew_from(other, turn) {
     past_is_kept(one, other, turn)
   } else {
@@ -132,7 +126,6 @@ proof fn past_is_present(levels: [Level], cells: Forest, turn: Int) {
   claim all_agree(levels, cells.roots())
 
   prove cells.roots_before(turn) == cells.roots()
-  prove every level in levels { level.forest.roots_before(turn) == level.forest.roots() }
 }
 
 proof fn levels_are_restored(start: [Level], middle: [Level], end: [Level], turn: Int) {
@@ -145,8 +138,6 @@ proof fn levels_are_restored(start: [Level], middle: [Level], end: [Level], turn
     past_is_kept(middle[i].forest, end[i].forest, turn)
     prove start[i].forest.roots_before(turn) == end[i].forest.roots_before(turn)
   }
-
-  same_joins(start, end)
 }
 
 proof fn new_level_agrees(levels: [Level], level: Level, cells: Forest, turn: Int) {
@@ -160,9 +151,6 @@ pub proof fn turn_ends(blocks: Blocks, cells: Forest, turn: Int) {
     all_agree(blocks.levels, cells.roots()),
     cells.is_before(turn + 1)
   claim blocks.agrees_with(cells, turn + 1)
-
-  prove cells.roots_before(turn + 1) == cells.roots()
-  prove every level in blocks.levels { level.forest.roots_before(turn + 1) == level.forest.roots() }
 }
 
 pub proof fn turn_reopens(blocks: Blocks, cells: Forest, turn: Int) {

@@ -81,13 +81,6 @@ proof fn write_is_settled(forest: Forest, before: [Size?], after: [Size?], root:
   }
 }
 
-proof fn erasure_is_settled(forest: Forest, before: [Size?], after: [Size?], root: Int, turn: Int) {
-  require has_settled_past(forest, before), forest.is_before(turn)
-  require 0 <= root < before.size, before[root] is some(made) and made == turn
-  require after == before.with_item_at(root, none)
-  claim has_settled_past(forest, after)
-}
-
 proof fn join_is_settled(
   before: Forest,
   after: Forest,
@@ -110,7 +103,6 @@ proof fn join_is_settled(
   claim has_settled_past(after, writes)
 
   present_is_settled(before, writes)
-  prove is_settled(after.roots(), after.skews(), writes, turn)
 }
 
 proof fn earlier_is_settled(forest: Forest, earlier: Forest, writes: [Size?], turn: Int) {
@@ -247,7 +239,6 @@ pub proof fn growth_is_seen(cells: Cells, earlier: Cells, turn: Int) {
   claim every i in earlier.joins().size..cells.joins().size { cells.joins()[i].turn == turn }
 
   past_is_kept(cells.forest, earlier.forest, turn)
-  prove every i in 0..earlier.joins().size { earlier.joins()[i] == cells.joins()[i] }
 }
 
 pub proof fn part_is_seen(
@@ -276,12 +267,6 @@ pub proof fn turn_is_undone(start: Cells, middle: Cells, end: Cells, turn: Int) 
   prove if one < other {
     end.forest.journal[one].turn == middle.forest.journal[one].turn
   }
-
-  prove if other < one {
-    start.forest.journal[other].turn == middle.forest.journal[other].turn
-  }
-
-  prove one == other
 }
 
 // The groups are the smallest that hold the pair of every join.
@@ -329,8 +314,6 @@ proof fn join_keeps_values<T: Owned + Equal>(
     or writes[b] is none
     or are_alike(written(log, writes[a]), written(log, writes[b]))
   claim keeps_values(before, after, writes, log)
-
-  if has_consistent_equality(log) { likeness_spreads(log, writes[a], writes[b], writes[a]) }
 }
 
 pub proof fn values_are_still_kept<T: Owned + Equal>(
@@ -344,16 +327,4 @@ pub proof fn values_are_still_kept<T: Owned + Equal>(
     keeps_values(middle, end, writes, log),
     start.size == middle.size
   claim keeps_values(start, end, writes, log)
-
-  if has_consistent_equality(log) {
-    prove every p in 0..start.size {
-      value_shown(start, writes, log, p) is none
-        or are_alike(value_shown(start, writes, log, p), value_shown(end, writes, log, p))
-    } by {
-      spec (a, b, c) =
-        (write_shown(start, writes, p), write_shown(middle, writes, p), write_shown(end, writes, p))
-      likeness_spreads(log, a, b, a)
-      likeness_spreads(log, b, a, c)
-    }
-  }
 }

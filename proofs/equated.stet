@@ -4,8 +4,6 @@ part of equated
 proof fn writes_are_logged<T: Owned>(cells: Cells, log: [Declaration<T>]) {
   require follows(cells, facts_of(log))
   claim are_logged(cells.writes, log)
-
-  writes_are_facts(cells, facts_of(log))
 }
 
 proof fn values_are_kept<T: Owned + Equal>(before: EquatedArray<T>, after: EquatedArray<T>) {
@@ -97,9 +95,6 @@ proof fn groups_split<T: Owned + Equal>(before: EquatedArray<T>, after: EquatedA
   claim includes(before.grouping(), after.grouping())
 
   ties_are_facts(before.cells, facts_of(before.log))
-  prove every earlier in before.log {
-    if fact_of(earlier.statement) is :tie(tie) { tie.holds_in(before.grouping()) }
-  }
 
   facts_make_groups(after.cells, facts_of(after.log), before.grouping())
 }
@@ -126,15 +121,6 @@ proof fn trial_has_no_conflict<T: Owned + Equal>(
             or are_alike(array.known(a), array.known(b))
         }
       }
-    } by {
-      spec (x, y, shared) = (
-        write_shown(array.grouping(), writes, a),
-        write_shown(array.grouping(), writes, b),
-        write_shown(roots, writes, a),
-      )
-      likeness_spreads(log, x, shared, x)
-      likeness_spreads(log, y, shared, y)
-      likeness_spreads(log, shared, x, y)
     }
   }
 }

@@ -14,8 +14,6 @@ pub proof fn places_match(tie: Tie, size: Int) {
 pub proof fn nothing_follows(cells: Cells, facts: [Fact]) {
   require facts.size == 0, cells.is_before(0)
   claim follows(cells, facts)
-
-  prove if cells.joins().size > 0 { cells.forest.journal[0].turn < 0 }
 }
 
 pub proof fn joins_are_declared(before: Cells, after: Cells, facts: [Fact], tie: Tie) {
@@ -27,9 +25,7 @@ pub proof fn joins_are_declared(before: Cells, after: Cells, facts: [Fact], tie:
   claim has_declared_joins(after, facts + [:tie(tie)])
 
   part_is_seen(after, before, facts.size, tie.first, second_place(tie, size), tie.length)
-  growth_is_seen(after, before, facts.size)
   places_match(tie, size)
-  prove every i in 0..before.joins().size { after.joins()[i] == before.joins()[i] }
   prove every i in before.joins().size..after.joins().size {
     tie.connects(size, after.joins()[i].from, after.joins()[i].to)
   }
@@ -46,11 +42,9 @@ pub proof fn tie_follows(before: Cells, after: Cells, facts: [Fact], tie: Tie) {
 
   claim follows(after, facts + [:tie(tie)])
 
-  part_is_seen(after, before, facts.size, tie.first, second_place(tie, size), tie.length)
   growth_is_seen(after, before, facts.size)
   joins_are_declared(before, after, facts, tie)
   prove every turn, fact in facts { took_effect(after, fact, turn) }
-  prove after.roots_before(facts.size + 1) == after.roots()
 }
 
 pub proof fn refusal_follows(before: Cells, after: Cells, facts: [Fact]) {
@@ -58,8 +52,6 @@ pub proof fn refusal_follows(before: Cells, after: Cells, facts: [Fact]) {
   claim follows(after, facts)
 
   growth_is_seen(after, before, facts.size)
-  prove after.joins() == before.joins()
-  prove every turn, fact in facts { took_effect(after, fact, turn) }
 }
 
 pub proof fn write_follows(before: Cells, after: Cells, facts: [Fact], position: Int, turn: Size) {
@@ -81,7 +73,6 @@ pub proof fn write_follows(before: Cells, after: Cells, facts: [Fact], position:
   claim follows(after, facts + [:write(position)])
 
   prove after.roots_before(turn) == before.roots() and after.joins() == before.joins()
-  prove every past, fact in facts { took_effect(after, fact, past) }
   prove has_declared_joins(after, facts + [:write(position)])
 }
 
@@ -108,7 +99,6 @@ pub proof fn fact_is_undone(
 
   growth_is_seen(before, unjoined, turn)
   prove before.roots_before(turn) == after.roots() and after.joins() == unjoined.joins()
-  prove after.is_before(turn)
   prove every past in 0..turn { took_effect(after, facts[past], past) }
   prove every i, join in after.joins() { join == before.joins()[i] and join.turn < turn }
   prove has_declared_joins(after, facts[..turn])
@@ -122,7 +112,6 @@ pub proof fn ties_are_facts(cells: Cells, facts: [Fact]) {
     if fact is :tie(tie) { tie.holds_in(cells.roots()) }
   } by {
     trees_grew_since(cells.forest, turn + 1)
-    prove took_effect(cells, fact, turn)
   }
 }
 
@@ -161,17 +150,12 @@ pub proof fn write_is_shown(cells: Cells, facts: [Fact], turn: Int, position: In
   require follows(cells, facts), facts.get(turn) is some(:write(written)) and written == position
   claim cells.roots().get(position) is some(root) and cells.writes.get(root) is some(some(_))
 
-  prove took_effect(cells, facts[turn], turn)
-
   trees_grew_since(cells.forest, turn)
-  writes_reach_roots(cells)
 }
 
 pub proof fn hops_are_declared(cells: Cells, facts: [Fact], hop: Hop) {
   require has_declared_joins(cells, facts), is_implied_by(cells.joins(), hop)
   claim is_declared(facts, hop.turn, cells.size(), hop.from, hop.to)
-
-  prove facts.get(hop.turn) is some(:tie(_))
 
   if facts.get(hop.turn) is some(:tie(tie)) {
     prove every labels: List<Int> {

@@ -64,11 +64,9 @@ proof fn undone_is_recorded(journal: [Join], history: [Shape]) {
   spec last = journal.size - 1
   claim records(journal[..last], history[..last + 1])
 
-  recorded_join(journal, history, last)
   prove every i in 0..last {
     history[last].links.get(journal[i].child) == history[last + 1].links.get(journal[i].child)
   } by {
-    recorded_join(journal, history, i)
     stays_below(journal, history, journal[i].child, i + 1, last)
   }
 }
@@ -79,10 +77,7 @@ proof fn stays_below(journal: [Join], history: [Shape], node: Int, count: Int, l
   decreases later
   claim not is_root(history[later].roots, node)
 
-  if later > count {
-    stays_below(journal, history, node, count, later - 1)
-    recorded_join(journal, history, later - 1)
-  }
+  if later > count { stays_below(journal, history, node, count, later - 1) }
 }
 
 // A join puts its child, which was a root, under another root.
@@ -98,7 +93,6 @@ pub proof fn join_attaches(forest: Forest, index: Int) {
     and is_attached(before, forest.roots_after(index + 1), child, link - 1)
 
   recorded_join(forest.journal, forest.history, index)
-  stays_below(forest.journal, forest.history, child, index + 1, forest.journal.size)
 }
 
 // Trees are only ever joined, so none has split since, and no node has become a root.
@@ -142,11 +136,9 @@ proof fn roots_last(forest: Forest, joined_at: [Int], count: Int, node: Int) {
   claim 0 <= root < joined_at.size and count <= joined_at[root] <= forest.journal.size
   claim every later in count..=joined_at[root] { forest.roots_after(later).get(node) == root }
 
-  trees_grow(forest, count, forest.journal.size)
   spec until = joined_at[root]
   if until < forest.journal.size { join_attaches(forest, until) }
   if until < count { trees_grow(forest, until + 1, count) }
-  prove count <= until and is_root(forest.roots_after(until), root)
   prove every later in count..=until { forest.roots_after(later).get(node) == root } by {
     trees_grow(forest, count, later)
     trees_grow(forest, later, until)
@@ -157,8 +149,6 @@ proof fn roots_last(forest: Forest, joined_at: [Int], count: Int, node: Int) {
 pub proof fn past_is_kept(forest: Forest, earlier: Forest, turn: Int) {
   require forest.grew_from(earlier, turn)
   claim forest.has_past_of(earlier, turn)
-
-  prove every past in 0..=turn { forest.joins_before(past) == earlier.joins_before(past) }
 }
 
 proof fn join_is_counted(before: [Int], after: [Int], child: Int, parent: Int) {

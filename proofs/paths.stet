@@ -74,12 +74,7 @@ proof fn crossing_is_planned(
   claim is_on_the_way(forest, to, hops, at, ahead + [crossing], join)
 
   if limit <= join { stay_joined(forest, limit, join) }
-  prove join < limit
   stay_joined(forest, join, limit)
-  prove forest.are_joined(limit, at, crossing.to)
-  prove every hop in hops {
-    not forest.are_joined(join, hop.from, at) and not forest.are_joined(join, hop.from, crossing.to)
-  }
 }
 
 proof fn crossing_is_made(
@@ -110,12 +105,6 @@ proof fn path_is_short(hops: [Hop], from: Int, to: Int, size: Int) {
   require is_path(hops, from, to), size >= 0, every hop in hops { 0 <= hop.from < size }
   claim hops.size <= size
 
-  prove every j in 1..hops.size {
-    every i in 0..j {
-      hops[i].from != hops[j - 1].to and hops[j - 1].to == hops[j].from
-    }
-  }
-
   pigeonhole_in_range(hops, hop => hop.from, 0, size)
 }
 
@@ -124,18 +113,6 @@ proof fn path_goes_on(hops: [Hop], from: Int, hop: Hop) {
     hop.from != hop.to,
     every earlier in hops { earlier.from != hop.to }
   claim is_path(hops + [hop], from, hop.to)
-}
-
-proof fn join_implies(joins: [Joined], index: Int, hop: Hop) {
-  require 0 <= index < joins.size
-
-  spec join = joins[index]
-
-  require join.turn == hop.turn
-  require (join.from == hop.from and join.to == hop.to)
-    or (join.from == hop.to and join.to == hop.from)
-
-  claim is_implied_by(joins, hop)
 }
 
 proof fn hops_add_up(joins: [Joined], first: Hop, second: Hop, both: Hop) {
