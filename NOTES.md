@@ -1,7 +1,7 @@
 # Notes
 
 ## Open questions
-None.
+- How should a fragment be refused when it disagrees only with itself, by giving different values to two tied positions that show none yet? The ticket doesn't say, and rules 3 and 16 don't let it be accepted. For now it's `:already_known`, at the position where writing it a cell at a time would stop. That position shows no value, so `why_value` has no reason to give. A new kind of refusal could name both positions, but programs that match on `Refusal` would no longer build.
 
 ## Rules that must always hold
 1. Two positions are tied exactly when a chain of my standing declarations connects them, whatever order I made them in.
@@ -19,10 +19,15 @@ None.
 13. Every reason is true, and cites only standing declarations or my proposed tie. I get one whenever the positions are tied, the value shows, or the tie would conflict.
 14. Withdrawing the newest standing declaration is quick for a short guess, however large the array and however many declarations stand. Any other withdrawal takes no longer than about declaring everything again.
 15. Memory doesn't grow with withdrawn declarations.
+16. After an accepted fragment, each of its values shows at its position. Each is an ordinary write, and they get consecutive numbers from left to right. None of a refused fragment is written.
+17. A hole never causes a conflict, never erases a value, and gets no number.
+18. A short fragment is quick, accepted or refused, however large the array and however many declarations stand.
 
 ## Other rules
 - Holding equal values doesn't tie two positions. Tying them is allowed, and so is writing the value that a group already has.
 - A tie of length 0 is accepted and ties nothing, if both its starts are from 0 to the array's size.
+- A fragment that doesn't lie inside the array, holes included, is out of range whatever its values are. An empty one may start anywhere from 0 to the array's size.
+- A refused fragment names the lowest position that showed a different value before the call, even if the fragment disagrees with itself at a lower one.
 - Values are compared by `==`. So a NaN conflicts with another NaN, and a group that's given both 0.0 and -0.0 shows just one of them.
 - An `==` that means "close enough" is unsupported, beyond rule 10. With one, a withdrawal still removes just the declarations that it names.
 - Rule 11 stops at the largest Int, which would take centuries of calls to reach. Later declarations would all get that number, since rules 3 and 10 allow neither a refusal nor a panic.
