@@ -6,7 +6,7 @@ pub module
 must not panic
 must terminate
 
-part reasons, withdrawal, proofs/equated
+part fragments, reasons, withdrawal, proofs/equated
 
 import ./blocks { Blocks, joins_are_few, turn_ends, turn_reopens }
 import ./cells {
