@@ -1,6 +1,6 @@
 // Compares the package with a plain model that was written from SPEC.md and NOTES.md, and shares no
 // code with it.
-import equated { EquatedArray, NotStanding, Statement, Step }
+import equated { EquatedArray, NotStanding, Refusal, Statement, Step }
 import random
 
 // The declarations that stand. Everything else is worked out from them when it's needed.
@@ -13,7 +13,7 @@ type Model {
 }
 
 type Call = tie(Int, Int, Int) | tie_reversed(Int, Int, Int) | set(Int, Int)
-type Action = declare(Call) | withdraw(List<Int>)
+type Action = declare(Call) | withdraw(List<Int>) | set_fragment(Int, List<Int?>)
 type Outcome = accepted | out_of_range | conflict
 
 // Labels each position with the lowest one that a chain of pairs leads to.
@@ -89,6 +89,28 @@ fn Model.withdraw(edit self, numbers: [Int]) -> Int? {
   none
 }
 
+// Writes all of a fragment, or returns why it can't.
+fn Model.set_fragment(edit self, start: Int, fragment: [Int?]) -> Refusal? {
+  if not @has(start, fragment.size) { return :out_of_range }
+  labels = @labels()
+  known = @group_values() else panic("the model accepted a conflict")
+  for offset, cell in fragment {
+    if cell is some(value) and (known.get(labels[start + offset]) else value) != value {
+      return :already_known(start + offset)
+    }
+  }
+
+  var next = copy self
+  for offset, cell in fragment {
+    if cell is some(value) and next.apply(:set(start + offset, value)) != :accepted {
+      return :already_known(start + offset)
+    }
+  }
+
+  self = next
+  none
+}
+
 fn call_of(statement: Statement<Int>) -> Call {
   match statement {
     :tie(a, b, length) => :tie(a, b, length)
@@ -146,7 +168,7 @@ fn compare(size: Size, calls: [Call]) {
   expect_same(backward, model)
 }
 
-// Makes a call or a withdrawal on both.
+// Does the same thing to both.
 fn act(edit array: EquatedArray<Int>, edit model: Model, action: Action) {
   match action {
     :declare(call) => expect apply(edit array, call) == model.apply(call)
@@ -155,6 +177,13 @@ fn act(edit array: EquatedArray<Int>, edit model: Model, action: Action) {
         expect array.withdraw(numbers) fails NotStanding(refusal) and refusal.number == missing
       } else {
         array.withdraw(numbers)
+      }
+    }
+    :set_fragment(start, fragment) => {
+      if model.set_fragment(start, fragment) is some(expected) {
+        expect array.set_fragment(start, fragment) fails Refusal(refusal) and refusal == expected
+      } else {
+        array.set_fragment(start, fragment)
       }
     }
   }
@@ -340,6 +369,44 @@ test "long chains of short ties agree with the model" {
     }
 
     expect_reasons(array, model, a, try rng.choice(array.group(a)))
+  }
+}
+
+// Each digit of the code, in base 3, is a hole or one of two values.
+fn coded_fragment(code: Int, size: Size) -> List<Int?> {
+  List.filled_by(size, offset => {
+    digit = code / 3.pow(offset) % 3
+    if digit == 0 { none } else { digit }
+  })
+}
+
+test "every fragment of four cells, after any tie and a write, agrees with the model" {
+  start = each(0, 1)
+  for tie in every_tie(5) {
+    var array = EquatedArray<Int>.new(5), model = Model { size: 5 }
+    for call in [tie, Call.set(3, 2)] { act(edit array, edit model, :declare(call)) }
+    for code in 0..3.pow(4) {
+      var trial = copy array, trial_model = copy model
+      act(edit trial, edit trial_model, :set_fragment(start, coded_fragment(code, 4)))
+    }
+  }
+}
+
+// Most values agree with each other, so that long fragments are often accepted.
+fn random_fragment(edit rng: random.Rng, size: Size) -> List<Int?> {
+  List.filled_by(size, _ => if rng.below(3) == 0 { none } else { Int(rng.below(12) == 0) })
+}
+
+test "fragments among ties, withdrawals and reasons agree with the model" {
+  var rng = random.new(each(0..12))
+  size = each(1, 5, 9, 20, 65, 200)
+  var array = EquatedArray<Int>.new(size), model = Model { size }
+  for call in random_calls(edit rng, size, 20) {
+    act(edit array, edit model, :declare(call))
+    fragment = random_fragment(edit rng, rng.below(min(size, 12) + 1))
+    act(edit array, edit model, :set_fragment(rng.below(size + 3) - 1, fragment))
+    act(edit array, edit model, :withdraw(random_numbers(edit rng, model)))
+    expect_reasons(array, model, rng.below(size), rng.below(size))
   }
 }
 
