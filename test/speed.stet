@@ -83,6 +83,50 @@ fn read_small_groups() {
   check(array.groups().size == size / 2, "the groups")
 }
 
+fn zeros(count: Size) -> List<Int?> { List.filled(count, some(0)) }
+
+fn check_refused(edit array: EquatedArray<Int>, start: Int, fragment: List<Int?>, position: Int) {
+  array.set_fragment(start, fragment) catch :already_known(named) {
+    return check(named == position, "the position that was named")
+  }
+
+  panic("the conflict was accepted")
+}
+
+// Half a million declarations stand, and each refusal comes at the fragment's last cell.
+fn refuse_short_fragments() {
+  var array = EquatedArray<Int>.new(size)
+  array.tie(0, 500_000, 500_000)
+  array.set(999_999, 1)
+  array.set_fragment(0, zeros(499_990))
+  check(array.last_number() == 499_992 and array.free_choices() == 9, "the long fragment")
+  for _ in 0..100_000 { check_refused(edit array, 499_990, zeros(10), 499_999) }
+  array.set_fragment(499_990, zeros(9))
+  check(array.last_number() == 500_001 and array.free_choices() == 0, "the last fragment")
+  check(array.declarations()[499_992].number == 499_993, "its first number")
+}
+
+// Each pair of cells is tied, and is given two different values before it's given one.
+fn correct_short_fragments() {
+  var array = EquatedArray<Int>.new(size)
+  for start in 0..size by 2 {
+    array.tie(start, start + 1, 1)
+    check_refused(edit array, start, [0, 1], start + 1)
+    array.set_fragment(start, [1, 1])
+  }
+
+  check(array.last_number() == 3 * size / 2 and array.free_choices() == 0, "the short fragments")
+}
+
+// The first fragment disagrees with itself, but only at its two ends.
+fn fill_with_one_fragment() {
+  var array = EquatedArray<Int>.new(size)
+  array.tie(0, size - 1, 1)
+  check_refused(edit array, 0, List.filled_by(size, position => some(position)), size - 1)
+  array.set_fragment(0, zeros(size))
+  check(array.last_number() == size + 1 and array.free_choices() == 0, "the whole fragment")
+}
+
 fn main() {
   for chain in Chain.all {
     for filling in Filling.all {
@@ -93,4 +137,7 @@ fn main() {
   in_time("long ties that add nothing", () => repeat_long_ties())
   in_time("short ties that are refused", () => refuse_short_ties())
   in_time("small groups and the counts", () => read_small_groups())
+  in_time("short fragments that are refused", () => refuse_short_fragments())
+  in_time("short fragments that are corrected", () => correct_short_fragments())
+  in_time("a fragment as long as the array", () => fill_with_one_fragment())
 }
