@@ -30,6 +30,7 @@ pub fn use_each_kind(text: Text, number: F64, thread: Thread, roughly: Roughly) 
 fn use_each_call<T: Owned + Equal + Copy>(value: T) {
   var array = EquatedArray<T>.new(2)
   array.set(0, value)
+  array.set_fragment(0, [none, value])
   array.tie(0, 1, 1)
   array.tie_reversed(0, 0, 2)
   _ = (array.values(), array.are_tied(0, 1), array.group_count(), array.free_choices())
@@ -92,6 +93,23 @@ pub fn make_all(edit array: EquatedArray<Int>, calls: [Call]) {
     make(edit array, call)
     proof closure_grows((old array).grouping(), calls, done, before.grouping(), array.grouping())
   }
+}
+
+// What a fragment must never do, said without the rules that it's checked by.
+pub fn write_fragment(edit array: EquatedArray<Int>, start: Int, fragment: [Int?]) {
+  // No value is erased, whether by a hole or by another value.
+  claim extends(array, old array)
+  claim if succeeds { shows_fragment(array, start, fragment) } else { extends(old array, array) }
+
+  // If any array could show its values, whatever that has at the holes, it isn't refused, and
+  // nothing appears that the other array lacks.
+  claim every other: EquatedArray<Int> {
+    if extends(other, old array) and shows_fragment(other, start, fragment) {
+      succeeds and extends(other, array)
+    }
+  }
+
+  array.set_fragment(start, fragment)
 }
 
 // Floats can be equal without being identical, and a NaN is equal to nothing. Even so, a tie leaves
@@ -258,6 +276,11 @@ pub fn ties_are_quick(edit array: EquatedArray<Int>, calls: [Call]) -> Int {
 spec fn extends(outer: EquatedArray<Int>, inner: EquatedArray<Int>) -> Bool {
   includes(outer.grouping(), inner.grouping())
     and every p in 0..inner.size() { inner.known(p) is none or outer.known(p) == inner.known(p) }
+}
+
+spec fn shows_fragment(array: EquatedArray<Int>, start: Int, fragment: [Int?]) -> Bool {
+  0 <= start <= array.size() - fragment.size
+    and every offset, cell in fragment { cell is none or array.known(start + offset) == cell }
 }
 
 spec fn Call.as_tie(self) -> Tie? {
