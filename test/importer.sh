@@ -35,9 +35,18 @@ fn main() {
   is_accepted = array.why_refused_reversed(0, 0, 2) is :accepted
   reasons = (array.why_tied(0, 3)?.size else 0, array.why_value(1)?.write else 0)
   Console.print("{array.declarations().size} of {array.last_number()} stand, {is_accepted}, {reasons}")
+
+  array.set_fragment(0, [none, Shade { level: 2 }, Shade { level: 8 }]) catch refusal {
+    Console.print("{refusal}")
+  }
+
+  array.set_fragment(0, [none, Shade { level: 2 }, Shade { level: 3 }])
+  Console.print("{array.last_number()} made, {array.free_choices()} free")
 }
 END
 
 stet release
 test "$(out/main)" = "[[0, 3], [1, 2]], 1 free
-3 of 4 stand, true, (1, 0)"
+3 of 4 stand, true, (1, 0)
+position 2 already has a different value
+6 made, 0 free"
