@@ -58,6 +58,8 @@ pub fn path(forest: Forest, pairs: [(Int, Int)], from: Int, to: Int) -> List<Hop
       crossing = ahead.pop() else return hops
       hop = Hop { from: at, to: crossing.to, turn: forest.journal[crossing.join].turn }
       proof crossing_is_made(forest, pairs, to, hops, planned, limit, hop)
+
+      // The hop ends where no earlier one started, so this is still a path.
       proof path_goes_on(hops, from, hop)
       hops.push(hop)
       at = hop.to
