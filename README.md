@@ -65,6 +65,28 @@ writes 1 and 2 would meet
 
 A write never replaces a different value. To correct one, withdraw the write that `why_value` names, and repeat that until it returns none.
 
+## Writing a fragment
+What survives of a sequence can be written in one call, with `none` for each cell that can't be read:
+
+```stet
+import me/equated { EquatedArray }
+
+fn main() {
+  var strip = EquatedArray<Char>.new(10)
+  strip.tie(0, 5, 5)  // This is declaration 1.
+  strip.set_fragment(1, ['x', none, 'z'])  // 2 and 3
+
+  // This prints "position 8 already has a different value", and doesn't write the 'y'.
+  strip.set_fragment(7, ['y', 'q']) catch refusal { Console.print("{refusal}") }
+  Console.print(strip.values().map(value => "{value else '?'}").join(""))  // ?x?z??x?z?
+}
+```
+
+Each value becomes an ordinary write, numbered from left to right, even if its position already shows it. A fragment is refused for the first of these that applies:
+1. Some of it is outside the array, even a hole. That's `:out_of_range`.
+2. A position already shows a different value. `:already_known` names the lowest one.
+3. It gives different values to two tied positions that show none yet. `:already_known` names the first position that disagrees with an earlier cell. Nothing is written, so `why_value` has no reason for it, but `group` lists the positions that it's tied to.
+
 ## Calls
 Positions count from 0, and values can be of any type that has `==`. If you write your own, two values that equal a third have to equal each other. An `==` that means "close enough" isn't supported: it causes no panic or hang, but the order of calls matters, and one group can take in values that differ.
 
@@ -74,6 +96,7 @@ Positions count from 0, and values can be of any type that has `==`. If you writ
 | `tie(first, second, length)` | Ties `first + k` to `second + k`, for each `k` below `length`. The stretches may overlap. |
 | `tie_reversed(first, second, length)` | Ties `first + k` to `second + length - 1 - k`. |
 | `set(position, value)` | Fills a position, and all that are tied to it, now or later. |
+| `set_fragment(start, fragment)` | Writes a `List<T?>` to the positions from `start` on, all of it or none. A `none` is a hole, and writes nothing. |
 | `value(position)`, `values()` | Returns the value that was set or implied, or none. |
 | `are_tied(a, b)` | Says whether a chain of ties connects two positions. |
 | `group(position)`, `groups()` | Lists tied positions, in ascending order. An untied position is a group of its own. |
@@ -88,7 +111,7 @@ Positions count from 0, and values can be of any type that has `==`. If you writ
 
 A chain is a list of steps, each starting where the last one ended. A step has two positions, `from` and `to`, and a `tie` that connects them by itself, perhaps through its own overlap. That's `:standing(number)`, or `:proposed` for the tie that you asked about. No position is visited twice, and no two steps in a row name the same tie. It needn't be the shortest chain.
 
-A tie or a write that's refused changes nothing, and fails with a `Refusal`:
+A tie, a write or a fragment that's refused changes nothing, and fails with a `Refusal`:
 - `:conflict(a, b)`: the tie would connect positions `a` and `b`, which hold different values.
 - `:already_known(position)`: the write would replace a different value.
 - `:out_of_range`: the stretch or position isn't inside the array, or the length is negative.
@@ -98,7 +121,7 @@ A withdrawal that names a number which isn't standing withdraws nothing, and fai
 Reading or asking about a position outside the array panics, as an index does. So does giving `new` a negative size.
 
 ## Speed
-Long ties go through blocks of 8, 64, 512... cells, and skip any two blocks that are known to be tied. On `n` cells, `m` accepted ties take O((m + n log n) log n) time in all, however long they are. A refused tie keeps none of its work, so each one can take time in proportion to its length, and a search that tries many long ties can be quadratic. A write or a read of one position is O(log n), and the counts are O(1). Memory is O(n log n) at most, plus a little for each standing declaration.
+Long ties go through blocks of 8, 64, 512... cells, and skip any two blocks that are known to be tied. On `n` cells, `m` accepted ties take O((m + n log n) log n) time in all, however long they are. A refused tie keeps none of its work, so each one can take time in proportion to its length, and a search that tries many long ties can be quadratic. A write or a read of one position is O(log n), a fragment is that for each of its cells, and the counts are O(1). Memory is O(n log n) at most, plus a little for each standing declaration.
 
 A withdrawal undoes every declaration back to the oldest that it names, and makes the others again. So withdrawing the newest costs about what making it did, and any other costs at most about as much as declaring everything again. To withdraw several, name them in one call. A reason takes O(n log n) time at most, and O(n) even if its chain is short.
 
@@ -113,6 +136,8 @@ The answers:
 - `group` lists exactly the positions that are tied to one, once each and in ascending order. `groups` lists every such group once, ordered by their first positions.
 - `free_choices` and `group_count` are exact.
 - An accepted tie or write gets the next number, and is added to the list as it was made. A refused one changes neither the list nor the numbering.
+- After an accepted fragment, each of its values shows at its position, or an equal one does. No position loses or changes its value, and any that gains one gets it from a cell that it's tied to, or its own. Each value is listed as a write, in order and with the next number, and a hole isn't.
+- A fragment is refused exactly as the three cases above say, so a hole never causes a conflict. A refusal changes nothing.
 - A withdrawal is refused exactly when a number isn't standing, and then it names the first and changes nothing. Otherwise it removes just the declarations that it names.
 - After a withdrawal, a new array accepts the standing declarations. The two then accept the same later ties and writes, and have the same values, groups and counts.
 - You get a chain exactly when two positions are tied, and a write exactly when a position shows a value. That write stands, and its value is the one that shows. A clash names two standing writes of different values, in order. Every chain is as described above, and cites only standing ties or the proposed one.
@@ -120,7 +145,7 @@ The answers:
 - Every call comes to an end, and none panics unless you read or ask about a position outside the array or ask for a negative size.
 
 The speed:
-- Looking up the group of a position or a block follows O(log n) links in a tree. `value` and `set` follow at most log2(n) + 1, and `are_tied` twice that. `values` makes one lookup for each position.
+- Looking up the group of a position or a block follows O(log n) links in a tree. `value` and `set` follow at most log2(n) + 1, and `are_tied` twice that. `values` makes one lookup for each position, and `set_fragment` at most three for each cell.
 - However long they are, `m` accepted ties with no withdrawal among them make O(m + n log n) lookups in all. A refused tie makes at most six for each cell of its length.
 
 ### Where the proofs stop
@@ -130,13 +155,13 @@ The speed:
 - They don't cover running out of memory, or a panic or an endless loop in your own type's `==`.
 - The proofs about speed count lookups and links, and no other work.
 
-`stet add` repeats the proofs that rule out panics, and your release repeats some for your type of value. Each can take up to a minute the first time.
+`stet add` repeats the proofs that rule out panics, and your release repeats some for your type of value. Each can take up to a minute the first time. They can fail for a rare type, such as a `List` of the `Shade` in test/importer.sh, and then the release is refused.
 
 ### Checked at run time
 That the position you give to `value`, `are_tied`, `group`, `why_tied` or `why_value` is inside the array, and that the size you give to `new` isn't negative.
 
 ### Only tested
-- The time of all other work, such as making a level of blocks, withdrawing, finding reasons, listing groups and reading the counts. test/speed.stet and test/guesses.stet make the worst calls on a million cells, under a limit on processor time.
+- The time of all other work, such as making a level of blocks, comparing a fragment's cells with each other, withdrawing, finding reasons, listing groups and reading the counts. test/speed.stet and test/guesses.stet make the worst calls on a million cells, under a limit on processor time.
 - That the order of calls doesn't matter for floats, with NaNs and both zeros among them, and that after a withdrawal they're bit for bit those of a new array.
 - That memory doesn't grow with withdrawn declarations (test/guesses.stet).
 - The wording of a refusal.
