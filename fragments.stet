@@ -25,6 +25,8 @@ pub fn EquatedArray.set_fragment(edit self, start: Int, take fragment: List<T?>)
   if not @has_stretch(start, fragment.size) { fail :out_of_range }
   if @first_mismatch(start, fragment) is some(offset) { fail :already_known(start + offset) }
   if @first_contradiction(start, fragment) is some(offset) { fail :already_known(start + offset) }
+
+  // After those checks, `set` refuses none of these.
   for offset, cell in take fragment {
     invariant @grouping() == old @grouping()
     invariant @is_filled_from(before, start, given[..offset])
