@@ -128,34 +128,48 @@ A withdrawal undoes every declaration back to the oldest that it names, and make
 On a million cells, a million random ties that average 250,000 cells each take about 3 seconds and 500 MB (test/large.stet). Most of that memory is what a withdrawal needs, and a copy of the array copies it too. Among 100,000 long ties, making and withdrawing a short guess takes a microsecond or two, withdrawing the oldest tie takes about as long as they all took, and a reason takes 10 to 200 ms (test/guesses.stet).
 
 ## What's proved
-The answers:
+Ties and values:
 - Two positions are tied exactly when a chain of standing ties connects them.
 - Ties and writes that are accepted in one order are accepted in any other, and give the same values, groups and counts.
-- A write shows at the positions tied to it, and nowhere else. A tie never loses or changes a value, and only spreads one within its group. So no group ever has two values.
-- A tie or a write inside the array is refused only if it would give one group two different values, and a refusal leaves every position tied as it was, with the value that it had.
-- `group` lists exactly the positions that are tied to one, once each and in ascending order. `groups` lists every such group once, ordered by their first positions.
+- A write shows at the positions tied to it, and nowhere else. A tie never loses or changes a value, and only spreads one within its group.
+- A tie or a write inside the array is refused exactly when it would give one group two different values.
+- `group` lists exactly the positions that are tied to the one you give, once each and in ascending order. `groups` lists every group once, ordered by their first positions.
 - `free_choices` and `group_count` are exact.
-- An accepted tie or write gets the next number, and is added to the list as it was made. A refused one changes neither the list nor the numbering.
-- After an accepted fragment, each of its values shows at its position, or an equal one does. No position loses or changes its value, and any that gains one gets it from a cell that it's tied to, or its own. Each value is listed as a write, in order and with the next number, and a hole isn't.
-- A fragment is refused exactly as the three cases above say, so a hole never causes a conflict. A refusal changes nothing.
-- A withdrawal is refused exactly when a number isn't standing, and then it names the first and changes nothing. Otherwise it removes just the declarations that it names.
-- After a withdrawal, a new array accepts the standing declarations. The two then accept the same later ties and writes, and have the same values, groups and counts.
-- You get a chain exactly when two positions are tied, and a write exactly when a position shows a value. That write stands, and its value is the one that shows. A clash names two standing writes of different values, in order. Every chain is as described above, and cites only standing ties or the proposed one.
-- `why_refused` and `why_refused_reversed` give the outcome that declaring the tie does.
+
+Fragments:
+- After an accepted fragment, each of its values shows at its position and at those tied to it. No other position gains a value, and none loses or changes one.
+- A fragment is refused exactly in the three cases under "Writing a fragment", and names the position given there. So a hole never causes a conflict.
+
+Declarations and withdrawals:
+- An accepted tie or write gets the next number, and is listed as you made it. So is each value of an accepted fragment, from left to right. A hole gets no number.
+- A withdrawal removes just the declarations that it names. It's refused exactly when a number isn't standing, and then names the first such number.
+- After a withdrawal, the array is like a new one that was given only the standing declarations. It has the same values, groups and counts, and accepts the same later ties and writes.
+
+Reasons:
+- `why_tied` gives a chain exactly when the two positions are tied.
+- `why_value` names a write exactly when the position shows a value. That write stands, and its value is the one that shows.
+- `why_refused` and `why_refused_reversed` give the outcome that declaring the tie would. A clash names two standing writes of different values, the earlier one first.
+- Every chain is as described under "Calls", and cites only standing ties or the proposed one.
+
+Every call:
+- A refused call leaves the values, groups, counts, declarations and numbering as they were.
 - Every call comes to an end, and none panics unless you read or ask about a position outside the array or ask for a negative size.
 
-The speed:
-- Looking up the group of a position or a block follows O(log n) links in a tree. `value` and `set` follow at most log2(n) + 1, and `are_tied` twice that. `values` makes one lookup for each position, and `set_fragment` at most three for each cell.
+Speed, on `n` cells. It's counted in *lookups*, each of which finds the group of a position or a block by following links in a tree:
+- A lookup follows O(log n) links. `value` and `set` follow at most log2(n) + 1, and `are_tied` twice that.
+- `values` makes at most one lookup for each position, and `set_fragment` at most three for each of the fragment's cells.
 - However long they are, `m` accepted ties with no withdrawal among them make O(m + n log n) lookups in all. A refused tie makes at most six for each cell of its length.
 
 ### Where the proofs stop
-- They're checked for integers, text, floats and two kinds of record. Four are only checked for integers: the law about order, the comparison with a new array after a withdrawal, the comparison of `why_refused` with declaring the tie, and the total of many ties' lookups.
+- The proofs are checked with integers, text, floats and two sample records as the values. The code is the same for any other type.
+- Some are only checked with integers: that the order of calls doesn't matter, that a withdrawal leaves the groups and values of a new array, that `why_refused` agrees with declaring the tie, and the total of many ties' lookups.
+- Where a value is said to show or to be kept, it may be an equal one, such as -0.0 for 0.0.
+- The rules that a tie keeps values, and is refused if they differ, assume that two values that equal a third equal each other. With an `==` that means "close enough", one group can take in values that differ, and shows one of them.
 - The numbers stop at the largest Int, which would take centuries to reach. From there on they repeat, so two steps in a row may show the same one.
-- A tie may replace a value with an equal one, such as 0.0 with -0.0. If your own `==` only means "close enough", a tie is proved to leave each group one of its values, but not that they were all equal.
-- They don't cover running out of memory, or a panic or an endless loop in your own type's `==`.
+- The proofs don't cover running out of memory, or a panic or an endless loop in your own type's `==`.
 - The proofs about speed count lookups and links, and no other work.
 
-`stet add` repeats the proofs that rule out panics, and your release repeats some for your type of value. Each can take up to a minute the first time. They can fail for a rare type, such as a `List` of the `Shade` in test/importer.sh, and then the release is refused.
+`stet add` repeats the proofs that rule out panics, and your release repeats some for your type of value. Each can take a minute or two the first time. **For some types those proofs fail, and your program runs but can't be released.** That has happened with a list, a fixed-size array and a map of records whose own `==` could overflow, such as fractions that are compared by multiplying (REVIEWS.md). So if your values have their own `==`, try `stet release` early.
 
 ### Checked at run time
 That the position you give to `value`, `are_tied`, `group`, `why_tied` or `why_value` is inside the array, and that the size you give to `new` isn't negative.
