@@ -9,6 +9,7 @@ const tie_count = 100_000
 // These leave room for a slow or busy machine. A lost shortcut would take minutes.
 const cpu_limit = 30s
 const reason_limit = 5s
+const clear_limit = 2s
 
 fn check(is_right: Bool, what: Str) {
   if not is_right { panic("wrong: {what}") }
@@ -104,6 +105,23 @@ fn explain_among_long_ties() {
   })
 }
 
+// Removes a position's value as README.md says to.
+fn clear(edit array: EquatedArray<Int>, position: Int) {
+  while array.why_value(position) is some(source) { array.withdraw([source.write]) }
+}
+
+// A long fragment has written each stitch of the motif 37,500 times.
+fn correct_long_motif() {
+  var array = EquatedArray<Int>.new(300_000)
+  array.tie(0, 8, 299_992)
+  array.set_fragment(0, List.filled_by(300_000, position => some(position % 8)))
+  clear(edit array, 3)
+  check(array.declarations().size == 262_501, "how many declarations stand")
+  check(array.group_count() == 8 and array.free_choices() == 1, "the groups with a stitch cleared")
+  array.set(3, 9)
+  check(array.last_number() == 300_002 and array.value(299_995) == 9, "the corrected stitch")
+}
+
 fn main() {
   limits = tasks.Limits { cpu: :total(cpu_limit) }
   within_limits("short guesses among long ties", limits, () => guess_among_long_ties())
@@ -115,4 +133,7 @@ fn main() {
   )
   explain_longest_chain()
   explain_among_long_ties()
+
+  quickly = tasks.Limits { cpu: :total(clear_limit) }
+  within_limits("correcting a stitch of a motif", quickly, () => correct_long_motif())
 }
