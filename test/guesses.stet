@@ -122,6 +122,38 @@ fn correct_long_motif() {
   check(array.last_number() == 300_002 and array.value(299_995) == 9, "the corrected stitch")
 }
 
+// Each puts a position in a group with many writes, however they're spread among the declarations.
+type Design = untied | one_group | short_motif | long_motif | mirrored_motif
+
+fn correct_after_many_writes(design: Design, is_tied_first: Bool) {
+  length = 100_000
+  var array = EquatedArray<Int>.new(length), rng = random.new(1)
+  if is_tied_first { tie_design(edit array, design) }
+  for _ in 0..length {
+    array.set(rng.below(length), 0)
+    array.set(3, 0)
+  }
+
+  if not is_tied_first { tie_design(edit array, design) }
+  clear(edit array, 3)
+  array.set(3, 1)
+  check(array.values().count(value => value == 1) == array.group(3).size, "the corrected group")
+}
+
+fn tie_design(edit array: EquatedArray<Int>, design: Design) {
+  length = array.size()
+  match design {
+    :untied => {}
+    :one_group => array.tie(0, 1, length - 1)
+    :short_motif => array.tie(0, 2, length - 2)
+    :long_motif => array.tie(0, 1000, length - 1000)
+    :mirrored_motif => {
+      array.tie(0, 10, length - 10)
+      array.tie_reversed(0, 0, length)
+    }
+  }
+}
+
 fn main() {
   limits = tasks.Limits { cpu: :total(cpu_limit) }
   within_limits("short guesses among long ties", limits, () => guess_among_long_ties())
@@ -136,4 +168,10 @@ fn main() {
 
   quickly = tasks.Limits { cpu: :total(clear_limit) }
   within_limits("correcting a stitch of a motif", quickly, () => correct_long_motif())
+  for design in Design.all {
+    for is_tied_first in [true, false] {
+      what = "correcting {design.name}, tied {if is_tied_first { "first" } else { "last" }}"
+      within_limits(what, quickly, () => correct_after_many_writes(design, is_tied_first))
+    }
+  }
 }

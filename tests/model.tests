@@ -13,7 +13,7 @@ type Model {
 }
 
 type Call = tie(Int, Int, Int) | tie_reversed(Int, Int, Int) | set(Int, Int)
-type Action = declare(Call) | withdraw(List<Int>) | set_fragment(Int, List<Int?>)
+type Action = declare(Call) | withdraw(List<Int>) | set_fragment(Int, List<Int?>) | clear(Int)
 type Outcome = accepted | out_of_range | conflict
 
 // Labels each position with the lowest one that a chain of pairs leads to.
@@ -87,6 +87,13 @@ fn Model.withdraw(edit self, numbers: [Int]) -> Int? {
   for (_, call) in standing { expect next.apply(call) == :accepted }
   self = Model { ..next, standing, last_number: @last_number }
   none
+}
+
+// Withdraws exactly the standing writes in a position's group.
+fn Model.clear(edit self, position: Int) {
+  labels = @labels()
+  writes = @standing.filter(each => each.1 is :set(at, _) and labels[at] == labels[position])
+  expect @withdraw(writes.map(each => each.0)) is none
 }
 
 // Writes all of a fragment, or returns why it can't.
@@ -185,6 +192,10 @@ fn act(edit array: EquatedArray<Int>, edit model: Model, action: Action) {
       } else {
         array.set_fragment(start, fragment)
       }
+    }
+    :clear(position) => {
+      model.clear(position)
+      while array.why_value(position) is some(source) { array.withdraw([source.write]) }
     }
   }
 
@@ -407,6 +418,21 @@ test "fragments among ties, withdrawals and reasons agree with the model" {
     act(edit array, edit model, :set_fragment(rng.below(size + 3) - 1, fragment))
     act(edit array, edit model, :withdraw(random_numbers(edit rng, model)))
     expect_reasons(array, model, rng.below(size), rng.below(size))
+  }
+}
+
+test "clearing among ties, fragments and withdrawals agrees with the model" {
+  var rng = random.new(each(0..12))
+  size = each(1, 5, 9, 20, 65, 200)
+  var array = EquatedArray<Int>.new(size), model = Model { size }
+  for call in random_calls(edit rng, size, 20) {
+    act(edit array, edit model, :declare(call))
+    fragment = random_fragment(edit rng, rng.below(min(size, 12) + 1))
+    act(edit array, edit model, :set_fragment(rng.below(size), fragment))
+    act(edit array, edit model, :clear(rng.below(size)))
+    if rng.below(4) == 0 {
+      act(edit array, edit model, :withdraw(random_numbers(edit rng, model)))
+    }
   }
 }
 
