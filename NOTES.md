@@ -22,6 +22,7 @@
 16. After an accepted fragment, each of its values shows at its position. Each is an ordinary write, and they get consecutive numbers from left to right. None of a refused fragment is written.
 17. A hole never causes a conflict, never erases a value, and gets no number.
 18. A short fragment is quick, accepted or refused, however large the array and however many declarations stand.
+19. Clearing a position withdraws exactly the standing writes in its group. It removes no tie, changes no value outside the group, and takes no longer than about declaring everything again.
 
 ## Other rules
 - Holding equal values doesn't tie two positions. Tying them is allowed, and so is writing the value that a group already has.
@@ -30,6 +31,6 @@
 - A refused fragment names the lowest position that showed a different value before the call, even if the fragment disagrees with itself at a lower one.
 - Values are compared by `==`. So a NaN conflicts with another NaN, and a group that's given both 0.0 and -0.0 shows just one of them.
 - An `==` that means "close enough" is unsupported, beyond rule 10. With one, a withdrawal still removes just the declarations that it names.
-- Rule 11 stops at the largest Int, which would take centuries of calls to reach. Later declarations would all get that number, since rules 3 and 10 allow neither a refusal nor a panic.
+- Rule 11 stops at the largest Int, which would take centuries of calls to reach. Later declarations would all get that number, since rules 3 and 10 allow neither a refusal nor a panic. Withdrawing or clearing one of them would withdraw them all.
 - The positions in a `:conflict` are members of the two groups that disagree. They needn't be inside the tie's stretches, or be where the values were written.
 - On a million cells with 100,000 long ties, a reason takes a second or two at most.

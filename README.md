@@ -63,7 +63,39 @@ writes 1 and 2 would meet
 [1, 2, 3, 5] stand
 ```
 
-A write never replaces a different value. To correct one, withdraw the write that `why_value` names, and repeat that until it returns none.
+Try out a guess in the same way: declare it, look at the array, and withdraw it. That's far quicker than guessing on a copy, since a copy includes every standing declaration.
+
+## Correcting a value
+A write never replaces a different value, so `clear` the position first. That withdraws every standing write in its group, and nothing else:
+
+```stet
+import me/equated { EquatedArray }
+
+fn show(strip: EquatedArray<Char>) {
+  Console.print(strip.values().map(value => "{value else '?'}").join(""))
+}
+
+fn main() {
+  var strip = EquatedArray<Char>.new(8)
+  strip.tie(0, 3, 3)  // This is declaration 1.
+  for position, letter in "abcabca".char_list() { strip.set(position, letter) }  // 2 to 8
+
+  strip.clear(3)  // This withdraws 2 and 5, which wrote to positions 0 and 3.
+  show(strip)
+  Console.print("{strip.declarations().map(each => each.number)} stand")
+
+  strip.set(3, 'z')  // 9
+  show(strip)
+}
+```
+
+It prints:
+
+```text
+?bc?bca?
+[1, 3, 4, 6, 7, 8] stand
+zbczbca?
+```
 
 ## Writing a fragment
 What survives of a sequence can be written in one call, with `none` for each cell that can't be read:
@@ -105,6 +137,7 @@ Positions count from 0, and values can be of any type that has `==`. If you writ
 | `last_number()` | Returns the number of the latest declaration, even if it's been withdrawn, or 0 before the first. |
 | `declarations()` | Lists those that stand, in order. Each has a `number` and a `statement`, which is `:tie(first, second, length)`, `:tie_reversed(first, second, length)` or `:set(position, value)`. |
 | `withdraw(numbers)` | Withdraws any declarations, old or new. The rest keep their numbers, and the array is as if only they had been made. |
+| `clear(position)` | Removes a position's value, if it has one, by withdrawing every standing write in its group. |
 | `why_tied(a, b)` | Returns a chain from `a` to `b`, or none if they aren't tied. |
 | `why_value(position)` | Returns the number of a standing `write`, and a `chain` from its position to this one, or none if there's no value. This also explains a refused write. |
 | `why_refused(first, second, length)`, `why_refused_reversed(…)` | Says how `tie` or `tie_reversed` would turn out: `:accepted`, `:out_of_range` or `:conflict(clash)`. A clash has the numbers of an `earlier` and a `later` write of different values, and a `chain` from the first one's position to the second one's. |
@@ -116,6 +149,8 @@ A tie, a write or a fragment that's refused changes nothing, and fails with a `R
 - `:already_known(position)`: the write would replace a different value.
 - `:out_of_range`: the stretch or position isn't inside the array, or the length is negative.
 
+`clear` fails with `:out_of_range` too, if its position isn't inside the array.
+
 A withdrawal that names a number which isn't standing withdraws nothing, and fails with `NotStanding { number }` for the first such number. A number that's given twice counts once.
 
 Reading or asking about a position outside the array panics, as an index does. So does giving `new` a negative size.
@@ -123,9 +158,9 @@ Reading or asking about a position outside the array panics, as an index does. S
 ## Speed
 Long ties go through blocks of 8, 64, 512... cells, and skip any two blocks that are known to be tied. On `n` cells, `m` accepted ties take O((m + n log n) log n) time in all, however long they are. A refused tie keeps none of its work, so each one can take time in proportion to its length, and a search that tries many long ties can be quadratic. A write or a read of one position is O(log n), a fragment is that for each of its cells, and the counts are O(1). Memory is O(n log n) at most, plus a little for each standing declaration.
 
-A withdrawal undoes every declaration back to the oldest that it names, and makes the others again. So withdrawing the newest costs about what making it did, and any other costs at most about as much as declaring everything again. To withdraw several, name them in one call. A reason takes O(n log n) time at most, and O(n) even if its chain is short.
+A withdrawal undoes every declaration back to the oldest that it names, and makes the others again. So withdrawing the newest costs about what making it did, and any other costs at most about as much as declaring everything again. To withdraw several, name them in one call. `clear` looks through all the standing declarations, and then makes one withdrawal. A reason takes O(n log n) time at most, and O(n) even if its chain is short.
 
-On a million cells, a million random ties that average 250,000 cells each take about 3 seconds and 500 MB (test/large.stet). Most of that memory is what a withdrawal needs, and a copy of the array copies it too. Among 100,000 long ties, making and withdrawing a short guess takes a microsecond or two, withdrawing the oldest tie takes about as long as they all took, and a reason takes 10 to 200 ms (test/guesses.stet).
+On a million cells, a million random ties that average 250,000 cells each take about 3 seconds and 500 MB (test/large.stet). Most of that memory is what a withdrawal needs, and a copy of the array copies it too. Among 100,000 long ties, making and withdrawing a short guess takes a microsecond or two, withdrawing the oldest tie takes about as long as they all took, and a reason takes 10 to 200 ms. Clearing a stitch that was written 37,500 times, among 300,000 declarations, takes about 10 ms (test/guesses.stet).
 
 ## What's proved
 Ties and values:
@@ -144,6 +179,7 @@ Declarations and withdrawals:
 - An accepted tie or write gets the next number, and is listed as you made it. So is each value of an accepted fragment, from left to right. A hole gets no number.
 - A withdrawal removes just the declarations that it names. It's refused exactly when a number isn't standing, and then names the first such number.
 - After a withdrawal, the array is like a new one that was given only the standing declarations. It has the same values, groups and counts, and accepts the same later ties and writes.
+- `clear` withdraws exactly the standing writes in the position's group, and is only refused outside the array. That group then has no value, and no group and no other value changes.
 
 Reasons:
 - `why_tied` gives a chain exactly when the two positions are tied.
@@ -162,10 +198,10 @@ Speed, on `n` cells. It's counted in *lookups*, each of which finds the group of
 
 ### Where the proofs stop
 - The proofs are checked with integers, text, floats and two sample records as the values. The code is the same for any other type.
-- Some are only checked with integers: that the order of calls doesn't matter, that a withdrawal leaves the groups and values of a new array, that `why_refused` agrees with declaring the tie, and the total of many ties' lookups.
+- Some are only checked with integers: that the order of calls doesn't matter, that a withdrawal leaves the groups and values of a new array, which groups and values `clear` leaves, that `why_refused` agrees with declaring the tie, and the total of many ties' lookups.
 - Where a value is said to show or to be kept, it may be an equal one, such as -0.0 for 0.0.
 - The rules that a tie keeps values, and is refused if they differ, assume that two values that equal a third equal each other. With an `==` that means "close enough", one group can take in values that differ, and shows one of them.
-- The numbers stop at the largest Int, which would take centuries to reach. From there on they repeat, so two steps in a row may show the same one.
+- The numbers stop at the largest Int, which would take centuries to reach. From there on they repeat, so two steps in a row may show the same one, and `clear` may withdraw other declarations that share a write's number.
 - The proofs don't cover running out of memory, or a panic or an endless loop in your own type's `==`.
 - The proofs about speed count lookups and links, and no other work.
 
@@ -175,10 +211,11 @@ Speed, on `n` cells. It's counted in *lookups*, each of which finds the group of
 That the position you give to `value`, `are_tied`, `group`, `why_tied` or `why_value` is inside the array, and that the size you give to `new` isn't negative.
 
 ### Only tested
-- The time of all other work, such as making a level of blocks, comparing a fragment's cells with each other, withdrawing, finding reasons, listing groups and reading the counts. test/speed.stet and test/guesses.stet make the worst calls on a million cells, under a limit on processor time.
-- That the order of calls doesn't matter for floats, with NaNs and both zeros among them, and that after a withdrawal they're bit for bit those of a new array.
+- The time of all other work, such as making a level of blocks, comparing a fragment's cells with each other, withdrawing, clearing, finding reasons, listing groups and reading the counts. test/speed.stet and test/guesses.stet make the worst calls on a million cells, under a limit on processor time.
+- That the order of calls doesn't matter for floats, with NaNs and both zeros among them, and that after a withdrawal they're bit for bit those of a new array, and `clear` leaves those of other groups bit for bit.
 - That memory doesn't grow with withdrawn declarations (test/guesses.stet).
 - The wording of a refusal.
+- That this page's programs run, and print what "It prints" shows (test/readme.sh).
 - That `stet add` warns of no guard or loop, and that a program with its own `==` can be released (test/importer.sh).
 
 The answers are also compared with a plain model (tests/model.tests). The O(n log n) bound on memory is neither proved nor tested, and the figures under Speed were measured by hand.

@@ -469,3 +469,32 @@ test "running out of numbers doesn't stop a fragment" {
   array.set_fragment(0, fragment_of("abc"))
   expect shown(array) == "abc" and array.last_number() == Int.max_value()
 }
+
+test "clearing a position withdraws the writes in its group, so that it can be corrected" {
+  var array = EquatedArray<Char>.new(8)
+  array.tie(0, 3, 3)
+  array.set_fragment(0, fragment_of("abcabca"))
+  array.clear(3)
+  expect shown(array) == ".bc.bca." and standing(array) == [1, 3, 4, 6, 7, 8]
+  array.clear(7)
+  expect shown(array) == ".bc.bca." and standing(array) == [1, 3, 4, 6, 7, 8]
+  array.set(3, 'z')
+  expect shown(array) == "zbczbca." and array.last_number() == 9
+}
+
+test "clearing a position outside the array is refused" {
+  var array = array_of("ab")
+  expect array.clear(each(-1, 2, Int.min_value(), Int.max_value())) fails :out_of_range
+  expect shown(array) == "ab" and standing(array) == [1, 2]
+}
+
+test "with an == that means close enough, clearing still leaves other groups alone" {
+  var array = EquatedArray<Rough>.new(3)
+  for position in [0, 1] {
+    for level in [6, 5, 7] { array.set(position, Rough { level: u8(level) }) }
+  }
+
+  array.tie(0, 2, 1)
+  array.clear(2)
+  expect array.value(0) is none and array.value(1)?.level == 6 and standing(array) == [4, 5, 6, 7]
+}

@@ -38,6 +38,7 @@ fn use_each_call<T: Owned + Equal + Copy>(value: T) {
   _ = (array.why_tied(0, 1), array.why_value(1))
   _ = (array.why_refused(0, 1, 1), array.why_refused_reversed(0, 0, 2))
   array.withdraw([array.last_number(), array.declarations().size])
+  array.clear(0)
 }
 
 // The laws below are about several calls, and make only those that the package's users can.
@@ -110,6 +111,28 @@ pub fn write_fragment(edit array: EquatedArray<Int>, start: Int, fragment: [Int?
   }
 
   array.set_fragment(start, fragment)
+}
+
+// What clearing a position must never do, said without the declarations that it withdraws.
+pub fn clear_value(edit array: EquatedArray<Int>, position: Int) {
+  spec before = old array
+  spec is_usual = before.shows_every_write() and before.last_number() < Int.max_value()
+
+  // No two positions are untied, and only its own group loses its value.
+  claim if succeeds and is_usual {
+    includes(array.grouping(), before.grouping())
+      and includes(before.grouping(), array.grouping())
+      and every p in 0..array.size() {
+        array.known(p) == if before.are_tied(p, position) { none } else { before.known(p) }
+      }
+  }
+
+  proof integers_are_consistent(array)
+  array.clear(position)
+  proof if is_usual {
+    clearing_keeps_groups(before, array, position)
+    clearing_keeps_values(before, array, position)
+  }
 }
 
 // Floats can be equal without being identical, and a NaN is equal to nothing. Even so, a tie leaves

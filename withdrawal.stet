@@ -55,6 +55,65 @@ pub fn EquatedArray.withdraw(edit self, numbers: [Int]) fails NotStanding {
   }
 }
 
+// Removes a position's value, by withdrawing every standing write in its group. It looks through
+// all the declarations, and then makes one withdrawal.
+pub fn EquatedArray.clear(edit self, position: Int) fails Refusal {
+  spec before = old self
+  claim if 0 <= position < @size() { succeeds } else { fails :out_of_range }
+  claim if fails { identical(self, before) }
+  claim if succeeds and @last_number() < max_number {
+    identical(
+      @declarations(),
+      before.declarations().filter(each => not before.is_write_in_group(each, position)),
+    )
+  }
+
+  claim @last_number() == old @last_number() and @size() == old @size()
+  claim @keeps_writes_of(before)
+  claim terminates
+
+  if not (0 <= position < @size()) { fail :out_of_range }
+  numbers = @writes_in_group(position)
+  @withdraw(numbers) catch _ { never }
+  proof if @last_number < max_number {
+    filter_same(
+      before.log,
+      each => not numbers.has(each.number),
+      each => not before.is_write_in_group(each, position),
+    )
+  }
+}
+
+// Returns the numbers of the standing writes in a position's group.
+fn EquatedArray.writes_in_group(self, position: Int) -> List<Int> {
+  require 0 <= position < @size()
+  claim every number in result {
+    any each in @log { each.number == number and @is_write_in_group(each, position) }
+  }
+
+  claim every each in @log {
+    if @is_write_in_group(each, position) { result.has(each.number) }
+  }
+
+  proof writes_are_facts(@cells, facts_of(@log))
+  var numbers = List<Int>()
+  for done, declaration in @log {
+    invariant every number in numbers {
+      any each in @log { each.number == number and @is_write_in_group(each, position) }
+    }
+
+    invariant every each in @log[..done] {
+      if @is_write_in_group(each, position) { numbers.has(each.number) }
+    }
+
+    if declaration.statement is :set(at, _) and @are_tied(at, position) {
+      numbers.push(declaration.number)
+    }
+  }
+
+  numbers
+}
+
 fn EquatedArray.turn_of(self, number: Int) -> Size? {
   claim (result is not none) == @stands(number)
   claim if result is some(turn) {
@@ -137,4 +196,15 @@ fn EquatedArray.redo(edit self, take undone: List<Declaration<T>>, withdrawn: Se
       never
     }
   }
+}
+
+// The claims are written in terms of these definitions, which are never compiled.
+
+// The declaration is a write to this position, or to one that's tied to it.
+pub spec fn EquatedArray.is_write_in_group(
+  self,
+  declaration: Declaration<T>,
+  position: Int,
+) -> Bool {
+  declaration.statement is :set(at, _) and @grouping().get(at) == @grouping().get(position)
 }

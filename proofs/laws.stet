@@ -90,3 +90,38 @@ proof fn accepted_tie_has_no_conflict(
 
   integers_are_consistent(before)
 }
+
+// The second array has the first one's declarations, but for the writes in a position's group.
+spec fn is_cleared(before: EquatedArray<Int>, after: EquatedArray<Int>, position: Int) -> Bool {
+  after.grouping().size == before.grouping().size
+    and (every kept in after.declarations() {
+      before.declarations().has(kept) and not before.is_write_in_group(kept, position)
+    })
+    and every each in before.declarations() {
+      before.is_write_in_group(each, position) or after.declarations().has(each)
+    }
+}
+
+proof fn clearing_keeps_groups(before: EquatedArray<Int>, after: EquatedArray<Int>, position: Int) {
+  require is_cleared(before, after, position)
+  claim includes(after.grouping(), before.grouping())
+  claim includes(before.grouping(), after.grouping())
+
+  only_what_stands_counts(before)
+  only_what_stands_counts(after)
+  prove facts.ties_hold(facts.facts_of(before.declarations()), after.grouping())
+  prove facts.ties_hold(facts.facts_of(after.declarations()), before.grouping())
+}
+
+proof fn clearing_keeps_values(before: EquatedArray<Int>, after: EquatedArray<Int>, position: Int) {
+  require is_cleared(before, after, position), 0 <= position < before.size()
+  require includes(after.grouping(), before.grouping())
+  require includes(before.grouping(), after.grouping())
+  require before.shows_every_write(), after.shows_every_write()
+  claim every p in 0..after.size() {
+    after.known(p) == if before.are_tied(p, position) { none } else { before.known(p) }
+  }
+
+  only_what_stands_counts(before)
+  only_what_stands_counts(after)
+}

@@ -105,17 +105,12 @@ fn explain_among_long_ties() {
   })
 }
 
-// Removes a position's value as README.md says to.
-fn clear(edit array: EquatedArray<Int>, position: Int) {
-  while array.why_value(position) is some(source) { array.withdraw([source.write]) }
-}
-
 // A long fragment has written each stitch of the motif 37,500 times.
 fn correct_long_motif() {
   var array = EquatedArray<Int>.new(300_000)
   array.tie(0, 8, 299_992)
   array.set_fragment(0, List.filled_by(300_000, position => some(position % 8)))
-  clear(edit array, 3)
+  array.clear(3)
   check(array.declarations().size == 262_501, "how many declarations stand")
   check(array.group_count() == 8 and array.free_choices() == 1, "the groups with a stitch cleared")
   array.set(3, 9)
@@ -135,7 +130,7 @@ fn correct_after_many_writes(design: Design, is_tied_first: Bool) {
   }
 
   if not is_tied_first { tie_design(edit array, design) }
-  clear(edit array, 3)
+  array.clear(3)
   array.set(3, 1)
   check(array.values().count(value => value == 1) == array.group(3).size, "the corrected group")
 }

@@ -195,7 +195,7 @@ fn act(edit array: EquatedArray<Int>, edit model: Model, action: Action) {
     }
     :clear(position) => {
       model.clear(position)
-      while array.why_value(position) is some(source) { array.withdraw([source.write]) }
+      array.clear(position)
     }
   }
 
@@ -517,4 +517,14 @@ test "after a withdrawal, floats are bit for bit those of a new array" (
   }
 
   expect bits(array) == bits(fresh) and array.free_choices() == fresh.free_choices()
+}
+
+test "clearing leaves the floats in other groups bit for bit" (calls: List<FloatCall>, at: Spot) {
+  var array = EquatedArray<F64>.new(6)
+  for call in calls { _ = is_accepted(edit array, call) }
+  var expected = bits(array)
+  for position in array.group(at) { expected[position] = none }
+  groups = array.groups()
+  array.clear(at)
+  expect bits(array) == expected and array.groups() == groups
 }

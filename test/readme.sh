@@ -1,0 +1,25 @@
+#!/bin/sh
+# Runs each program in README.md as it's shown there, and compares what it prints with the text
+# block that follows it, if there is one.
+set -eu
+
+package=$PWD
+folder=$(mktemp -d)
+trap 'rm -rf "$folder"' EXIT
+stet new "$folder/user" tool empty >/dev/null
+cd "$folder/user"
+stet add "$package" me/equated
+
+awk -v folder="$folder" '
+  /^```stet$/ { file = folder "/" ++count ".stet"; next }
+  /^```text$/ { file = folder "/" count ".txt"; next }
+  /^```/ { file = "" }
+  file { print >file }
+' "$package/README.md"
+
+for program in "$folder"/*.stet; do
+  cp "$program" src/main.stet
+  stet run >printed.txt
+  expected=${program%.stet}.txt
+  if [ -f "$expected" ]; then diff "$expected" printed.txt; fi
+done
