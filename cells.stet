@@ -3,7 +3,8 @@ part proofs/cells
 
 import ./chains { connects, connects_alone, group_of, honors, honors_at, includes, is_implied }
 import ./declarations {
-  Declaration, are_alike, are_equal, has_consistent_equality, likeness_spreads, value_at, written,
+  Declaration, are_alike, are_equal, differ, has_consistent_equality, likeness_spreads, value_at,
+  written,
 }
 import ./forest { Forest, is_attached, is_root, join_attaches, past_is_kept, trees_grow }
 import ./logarithm { log2 }
@@ -376,7 +377,9 @@ pub spec fn Cells.disagree<T: Owned + Equal>(
     and a != b
     and @writes.get(a) is some(some(x))
     and @writes.get(b) is some(some(y))
-    and written(log, x) != written(log, y)
+    and written(log, x) is some(one)
+    and written(log, y) is some(other)
+    and differ(one, other)
 }
 
 // Each position that showed a value still shows one like it, if `==` is consistent.

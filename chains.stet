@@ -13,6 +13,12 @@ pub spec fn includes(outer: [Int], inner: [Int]) -> Bool {
   }
 }
 
+// Code could hold these labels, so they're among those that `every labels: List<Int>` covers.
+pub spec fn is_storable(labels: [Int]) -> Bool {
+  labels.size <= Size.max_items()
+    and every label in labels { Int.min_value() <= label <= Int.max_value() }
+}
+
 // The positions that are in one group with this one, in ascending order.
 pub spec fn group_of(labels: [Int], position: Int) -> [Int] {
   range_list(0, labels.size).filter(p => labels.get(p) == labels.get(position))

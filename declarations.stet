@@ -11,20 +11,44 @@ pub fn value_at<T: Owned>(log: [Declaration<T>], turn: Int) -> read T? {
   if (try log.get(turn)).statement is :set(_, value) { value } else { none }
 }
 
-// A user's `==` may panic. A claim can ask whether this call returns, and can't ask that of `==`.
+// All comparing of values goes through this. An importer's release proves many of the claims again
+// for its own type, and a proof that looks inside that type's `==` can fail, as for a list of
+// records whose `==` may overflow. So this tells its callers the outcome in opaque terms.
 pub fn are_equal<T: Owned + Equal>(a: T, b: T) -> Bool {
-  claim result == (a == b)
+  claim if result { agree(a, b) } else { differ(a, b) }
 
-  a == b
+  compare(a, b) is some(true)
+}
+
+// A user's `==` may panic or never end, and the claims still need a value then. This never returns
+// none, but since its result is optional, a proof takes it to be none in those cases (`stet doc
+// PROVE-MORE.grows`). Without the loop, the prover would read a short `==` in place of this call,
+// and some releases in slow/value_types.sh would fail.
+fn compare<T: Owned + Equal>(a: T, b: T) -> Bool? {
+  for _ in 0..1 { return a == b }
+  none
 }
 
 // The claims are written in terms of these definitions, which are never compiled.
 
+// `a == b` returns true.
+pub spec fn agree<T: Owned + Equal>(a: T, b: T) -> Bool {
+  opaque
+
+  compare(a, b) is some(true)
+}
+
+// `a == b` returns false.
+pub spec fn differ<T: Owned + Equal>(a: T, b: T) -> Bool {
+  opaque
+
+  compare(a, b) is some(false)
+}
+
 // The values are identical or equal. It takes both words, since a NaN isn't equal to itself, and
 // 0.0 and -0.0 aren't identical.
 pub spec fn are_alike<T: Owned + Equal>(a: T?, b: T?) -> Bool {
-  identical(a, b)
-    or (a is some(x) and b is some(y) and are_equal(x, y) returns _ and are_equal(x, y))
+  identical(a, b) or (a is some(x) and b is some(y) and agree(x, y))
 }
 
 // Whether two of the written values are always alike when a third is like them both. That's so for

@@ -13,11 +13,11 @@ import ./cells {
   Cells, are_logged, block_is_part, is_merged, keeps_values, value_shown, write_shown,
   writes_reach_roots,
 }
-import ./chains { firsts, group_is_listed, group_of, honors, includes, is_first }
+import ./chains { firsts, group_is_listed, group_of, honors, includes, is_first, is_storable }
 import ./counting { count_at_most }
 import ./declarations {
-  are_alike, are_equal, has_consistent_equality, likeness_of_writes, likeness_spreads, value_at,
-  value_of, written,
+  are_alike, are_equal, differ, has_consistent_equality, likeness_of_writes, likeness_spreads,
+  value_at, value_of, written,
 }
 import ./facts {
   fact_is_undone, fact_of, facts_make_groups, facts_of, facts_with, follows,
@@ -211,6 +211,7 @@ pub fn EquatedArray.set(edit self, position: Int, take value: T) fails Refusal {
     identical(self, old self)
   }
 
+  claim if succeeds { are_alike(@known(position), some(old value)) }
   claim if (old self).shows_every_write() { @shows_every_write() }
   claim Forest.parent.calls.size <= log2(old @size()) + 1
   claim Forest.root.calls.size <= 1 and @block_joins() == old @block_joins()
@@ -291,7 +292,7 @@ fn EquatedArray.add_write(edit self, number: Int, position: Int, take value: T, 
   proved require @comes_next(number)
   claim (fails :out_of_range) == not (0 <= position < @size())
   claim (fails :already_known(_))
-    == (is_checked and (old self).known(position) is some(known) and known != old value)
+    == (is_checked and (old self).known(position) is some(known) and differ(known, old value))
   claim if fails :already_known(named) { named == position }
   claim never fails :conflict(_, _)
   claim @grouping() == old @grouping()
@@ -309,6 +310,7 @@ fn EquatedArray.add_write(edit self, number: Int, position: Int, take value: T, 
     identical(self, old self)
   }
 
+  claim if is_checked and succeeds { are_alike(@known(position), some(old value)) }
   claim if is_checked and (old self).shows_every_write() { @shows_every_write() }
   claim Forest.parent.calls.size <= log2(old @size()) + 1
   claim Forest.root.calls.size <= 1 and @block_joins() == old @block_joins()
@@ -552,7 +554,7 @@ pub spec fn EquatedArray.keeps_values_of(self, before: EquatedArray<T>) -> Bool 
 
 // Positions a and b hold different values, and with this tie a chain would connect them.
 pub spec fn EquatedArray.would_conflict(self, tie: Tie, a: Int, b: Int) -> Bool {
-  @known(a) is some(x) and @known(b) is some(y) and x != y and every labels: List<Int> {
+  @known(a) is some(x) and @known(b) is some(y) and differ(x, y) and every labels: List<Int> {
     if includes(labels, @grouping()) and tie.holds_in(labels) { labels.get(a) == labels.get(b) }
   }
 }

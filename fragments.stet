@@ -104,7 +104,7 @@ fn EquatedArray.first_contradiction(self, start: Int, fragment: [T?]) -> Int? {
 pub spec fn EquatedArray.is_mismatch(self, start: Int, fragment: [T?], offset: Int) -> Bool {
   fragment.get(offset) is some(some(value))
     and @known(start + offset) is some(known)
-    and known != value
+    and differ(known, value)
 }
 
 // The cell is the fragment's first value in a group that has none.
@@ -123,7 +123,7 @@ pub spec fn EquatedArray.is_contradiction(self, start: Int, fragment: [T?], offs
     @fills(start, fragment, earlier)
       and @grouping().get(start + earlier) == @grouping().get(start + offset)
       and fragment[earlier] is some(other)
-      and other != value
+      and differ(other, value)
   }
 }
 

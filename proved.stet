@@ -3,7 +3,7 @@ part proofs/laws
 
 import ./chains { firsts, group_of, includes, is_first }
 import ./counting { count_at_most }
-import ./declarations { has_consistent_equality }
+import ./declarations { agree, are_equal, differ, has_consistent_equality, value_of }
 import ./equated {
   Declaration, EquatedArray, Refusal, Tie, Verdict, block_joins_are_few, only_what_stands_counts,
 }
@@ -28,6 +28,13 @@ pub fn use_each_kind(text: Text, number: F64, thread: Thread, roughly: Roughly) 
 }
 
 fn use_each_call<T: Owned + Equal + Copy>(value: T) {
+  // The package's words for comparing values mean just what `==` does.
+  claim every other: T {
+    are_equal(value, other) == (value == other)
+      and agree(value, other) == (value == other)
+      and differ(value, other) == (value != other)
+  }
+
   var array = EquatedArray<T>.new(2)
   array.set(0, value)
   array.set_fragment(0, [none, value])
@@ -110,6 +117,7 @@ pub fn write_fragment(edit array: EquatedArray<Int>, start: Int, fragment: [Int?
     }
   }
 
+  proof integers_are_consistent(array)
   array.set_fragment(start, fragment)
 }
 
@@ -150,6 +158,7 @@ pub fn tie_floats(
     }
   }
 
+  proof floats_are_consistent(array)
   if is_reversed {
     array.tie_reversed(first, second, length)
   } else {

@@ -107,6 +107,7 @@ proof fn trial_has_no_conflict<T: Owned + Equal>(
   spec (writes, log) = (array.cells.writes, array.log)
 
   require includes(roots, array.grouping()),
+    is_storable(roots),
     tie.holds_in(roots),
     keeps_values(array.grouping(), roots, writes, log)
 
@@ -121,6 +122,25 @@ proof fn trial_has_no_conflict<T: Owned + Equal>(
             or are_alike(array.known(a), array.known(b))
         }
       }
+    } by {
+      likeness_spreads(
+        log,
+        write_shown(array.grouping(), writes, a),
+        write_shown(roots, writes, a),
+        write_shown(array.grouping(), writes, a),
+      )
+      likeness_spreads(
+        log,
+        write_shown(array.grouping(), writes, b),
+        write_shown(roots, writes, b),
+        write_shown(array.grouping(), writes, b),
+      )
+      likeness_spreads(
+        log,
+        write_shown(roots, writes, a),
+        write_shown(array.grouping(), writes, a),
+        write_shown(array.grouping(), writes, b),
+      )
     }
   }
 }

@@ -39,6 +39,16 @@ proof fn no_more_free(one: EquatedArray<Int>, other: EquatedArray<Int>) {
 
 proof fn integers_are_consistent(array: EquatedArray<Int>) {
   claim has_consistent_equality(array.declarations())
+  claim every a: Int {
+    every b: Int { agree(a, b) == (a == b) and differ(a, b) == (a != b) }
+  }
+}
+
+proof fn floats_are_consistent(array: EquatedArray<F64>) {
+  claim has_consistent_equality(array.declarations())
+  claim every a: F64 {
+    every b: F64 { agree(a, b) == (a == b) }
+  }
 }
 
 proof fn standing_calls_hold(array: EquatedArray<Int>, calls: [Call]) {
@@ -76,6 +86,8 @@ proof fn nothing_else_holds(array: EquatedArray<Int>, other: EquatedArray<Int>, 
 proof fn conflict_leaves_no_room(array: EquatedArray<Int>, tie: Tie, a: Int, b: Int) {
   require array.would_conflict(tie, a, b)
   claim not array.has_room_for(tie)
+
+  integers_are_consistent(array)
 }
 
 proof fn accepted_tie_has_no_conflict(
@@ -122,6 +134,40 @@ proof fn clearing_keeps_values(before: EquatedArray<Int>, after: EquatedArray<In
     after.known(p) == if before.are_tied(p, position) { none } else { before.known(p) }
   }
 
-  only_what_stands_counts(before)
-  only_what_stands_counts(after)
+  prove every p in 0..after.size() {
+    after.known(p) == if before.are_tied(p, position) { none } else { before.known(p) }
+  } by {
+    if source_of(after, p) is some(write) {
+      prove before.declarations().has(write) and not before.is_write_in_group(write, position)
+      source_is_shown(before, write, p)
+    }
+
+    if source_of(before, p) is some(write) and not before.are_tied(p, position) {
+      prove after.declarations().has(write)
+      source_is_shown(after, write, p)
+    }
+  }
+}
+
+// A standing write in a position's group, of the value that it shows.
+spec fn source_of(array: EquatedArray<Int>, p: Int) -> Declaration<Int>? {
+  opaque
+
+  require 0 <= p < array.size()
+  claim (result is none) == (array.known(p) is none) by { only_what_stands_counts(array) }
+  claim if result is some(write) {
+    array.declarations().has(write)
+      and array.is_write_in_group(write, p)
+      and value_of(write) == array.known(p)
+  }
+
+  array.declarations().first_where(each => {
+    array.is_write_in_group(each, p) and value_of(each) == array.known(p)
+  })
+}
+
+proof fn source_is_shown(array: EquatedArray<Int>, write: Declaration<Int>, p: Int) {
+  require array.shows_every_write(), array.declarations().has(write)
+  require array.is_write_in_group(write, p)
+  claim array.known(p) == value_of(write)
 }
