@@ -216,6 +216,6 @@ That the position you give to `value`, `are_tied`, `group`, `why_tied` or `why_v
 - That memory doesn't grow with withdrawn declarations (test/guesses.stet).
 - The wording of a refusal.
 - That this page's programs run, and print what "It prints" shows (test/readme.sh).
-- That `stet add` warns of no guard or loop, and that a program with its own `==` can be released (test/importer.sh). So can one that holds such records in arrays, lists, maps and other containers, even if their `==` may overflow, panic or never end (test/fractions.sh and slow/value_types.sh).
+- That `stet add` warns of no guard or loop, and that a program with its own `==` can be released (test/importer.sh). So can one that holds such records in arrays, lists, maps and other containers, even if their `==` may overflow, panic or never end (test/fractions.sh, and the scripts in slow/, which are run by hand).
 
 The answers are also compared with a plain model (tests/model.tests). The O(n log n) bound on memory is neither proved nor tested, and the figures under Speed were measured by hand.

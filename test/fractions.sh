@@ -1,5 +1,6 @@
 #!/bin/sh
-# Releases a program whose values are pairs of fractions, once for each way of holding a pair.
+# Releases a program whose values are pairs of fractions, once for each way of holding a pair that
+# it's given: array, list or map. All three take over a minute, so two are left to slow/.
 set -eu
 
 package=$PWD
@@ -57,6 +58,11 @@ writes 1 and 3
 true true"
 }
 
-release_with '[Fraction; 2]' '[a, b]'
-release_with 'List<Fraction>' '[a, b]'
-release_with 'Map<Int, Fraction>' 'Map.of_pairs([(0, a), (1, b)])'
+for holder in ${*:-array}; do
+  case $holder in
+    array) release_with '[Fraction; 2]' '[a, b]' ;;
+    list) release_with 'List<Fraction>' '[a, b]' ;;
+    map) release_with 'Map<Int, Fraction>' 'Map.of_pairs([(0, a), (1, b)])' ;;
+    *) exit 2 ;;
+  esac
+done
