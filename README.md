@@ -205,7 +205,7 @@ Speed, on `n` cells. It's counted in *lookups*, each of which finds the group of
 - The proofs don't cover running out of memory, or a panic or an endless loop in your own type's `==`.
 - The proofs about speed count lookups and links, and no other work.
 
-`stet add` repeats the proofs that rule out panics, and your release repeats some for your type of value. Each can take a minute or two the first time.
+`stet add` repeats the proofs that rule out panics, and your release repeats some for your type of value. `stet prove deps` repeats them all. Each can take a minute or two the first time.
 
 ### Checked at run time
 That the position you give to `value`, `are_tied`, `group`, `why_tied` or `why_value` is inside the array, and that the size you give to `new` isn't negative.
@@ -217,5 +217,6 @@ That the position you give to `value`, `are_tied`, `group`, `why_tied` or `why_v
 - The wording of a refusal.
 - That this page's programs run, and print what "It prints" shows (test/readme.sh).
 - That `stet add` warns of no guard or loop, and that a program with its own `==` can be released (test/importer.sh). So can one that holds such records in arrays, lists, maps and other containers, even if their `==` may overflow, panic or never end (test/fractions.sh, and the scripts in slow/, which are run by hand).
+- That `stet prove deps` passes in a new program, with no saved proofs (slow/prove_deps.sh).
 
 The answers are also compared with a plain model (tests/model.tests). The O(n log n) bound on memory is neither proved nor tested, and the figures under Speed were measured by hand.

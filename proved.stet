@@ -76,6 +76,9 @@ pub fn make(edit array: EquatedArray<Int>, call: Call) {
     :tie_reversed(first, second, length) => array.tie_reversed(first, second, length)
     :set(position, value) => array.set(position, value)
   }
+
+  // Without this the search is too long for `stet prove deps`, which gets no saved proofs.
+  proof if call.as_tie() is some(tie) { tie_adds_nothing_else(old array, array, tie) }
 }
 
 pub fn make_all(edit array: EquatedArray<Int>, calls: [Call]) {

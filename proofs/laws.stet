@@ -8,6 +8,28 @@ proof fn closure_grows(start: [Int], calls: [Call], done: Int, before: [Int], af
   claim is_closure(start, calls[..done + 1], after)
 }
 
+// Any array that has the old ties and values, and this tie, has all that the tie added.
+proof fn tie_adds_nothing_else(before: EquatedArray<Int>, after: EquatedArray<Int>, tie: Tie) {
+  require after.adds(tie, before), after.keeps_values_of(before)
+  claim every other: EquatedArray<Int> {
+    if extends(other, before) and tie.holds_in(other.grouping()) { extends(other, after) }
+  }
+
+  prove every other: EquatedArray<Int> {
+    if extends(other, before) and tie.holds_in(other.grouping()) { extends(other, after) }
+  } by {
+    prove includes(other.grouping(), after.grouping())
+    prove every p in 0..after.size() {
+      after.known(p) is none or other.known(p) == after.known(p)
+    } by {
+      spec leader = after.grouping()[p]
+      prove after.known(p) == before.known(leader)
+      prove other.grouping()[leader] == other.grouping()[p]
+      prove other.known(leader) == other.known(p)
+    }
+  }
+}
+
 proof fn hold_in_any_order(calls: [Call], reordered: [Call], array: EquatedArray<Int>) {
   require is_permutation(calls, reordered), all_hold(calls, array)
   claim all_hold(reordered, array)
