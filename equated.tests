@@ -418,6 +418,18 @@ test "a fragment that gives tied positions different values is refused, and leav
   expect standing(array) == [1] and array.last_number() == 1
 }
 
+test "a refusal for a value reads the same, whether or not the position shows one" {
+  var array = array_of("......")
+  array.tie(1, 4, 1)
+  words = "position 4 would have two different values"
+  expect array.set_fragment(0, fragment_of("abcde")) fails Refusal(first) and "{first}" == words
+  expect shown(array) == "......" and array.last_number() == 1
+  array.set(1, 'b')
+  expect array.set(4, 'e') fails Refusal(second) and "{second}" == words
+  array.set(4, 'b')
+  expect array.last_number() == 3
+}
+
 test "a mismatch with the array is named ahead of one within the fragment" {
   var array = array_of("..z")
   array.tie(0, 1, 1)
