@@ -403,6 +403,46 @@ test "every fragment of four cells, after any tie and a write, agrees with the m
   }
 }
 
+// Returns every true sentence that could explain a refusal of these cells. They lie in the array.
+fn Model.true_refusals(self, start: Int, fragment: [Int?]) -> List<Text> {
+  labels = @labels()
+  var writes = copy @writes
+  for offset, cell in fragment {
+    if cell is some(value) { writes.push((start + offset, value)) }
+  }
+
+  var sentences = List<Text>()
+  for position, label in labels {
+    values = writes.filter(write => labels[write.0] == label).map(write => write.1)
+    if Set.of(values).size > 1 {
+      sentences.push("position {position} would have two different values")
+    }
+  }
+
+  sentences
+}
+
+test "what a refusal says of any write or fragment is true" {
+  for tie in every_tie(5) {
+    var array = EquatedArray<Int>.new(5), model = Model { size: 5 }
+    for call in [tie, Call.set(4, 2)] { act(edit array, edit model, :declare(call)) }
+    for position in 0..5 {
+      var trial = copy array
+      trial.set(position, 1) catch refusal {
+        expect model.true_refusals(position, [1]).has("{refusal}")
+      }
+    }
+
+    for code in 0..3.pow(4) {
+      var trial = copy array
+      fragment = coded_fragment(code, 4)
+      trial.set_fragment(0, fragment) catch refusal {
+        expect model.true_refusals(0, fragment).has("{refusal}")
+      }
+    }
+  }
+}
+
 // Most values agree with each other, so that long fragments are often accepted.
 fn random_fragment(edit rng: random.Rng, size: Size) -> List<Int?> {
   List.filled_by(size, _ => if rng.below(3) == 0 { none } else { Int(rng.below(12) == 0) })
