@@ -1,7 +1,7 @@
 # Notes
 
 ## Open questions
-- How should a fragment be refused when it disagrees only with itself, by giving different values to two tied positions that show none yet? The ticket doesn't say, and rules 3 and 16 don't let it be accepted. For now it's `:already_known`, at the position where writing it a cell at a time would stop. That position shows no value, so `why_value` has no reason to give. A new kind of refusal could name both positions, but programs that match on `Refusal` would no longer build.
+None.
 
 ## Rules that must always hold
 1. Two positions are tied exactly when a chain of my standing declarations connects them, whatever order I made them in.

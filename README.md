@@ -14,7 +14,7 @@ fn main() {
   Console.print("{word.groups()}")  // [[0, 2, 4, 6], [1, 5], [3]]
   Console.print("{word.value(5) else '?'}, {word.free_choices()} free")  // b, 2 free
 
-  // This prints "position 5 already has a different value".
+  // This prints "position 5 would have two different values".
   word.set(5, 'x') catch refusal { Console.print("{refusal}") }
 }
 ```
@@ -108,7 +108,7 @@ fn main() {
   strip.tie(0, 5, 5)  // This is declaration 1.
   strip.set_fragment(1, ['x', none, 'z'])  // 2 and 3
 
-  // This prints "position 8 already has a different value", and doesn't write the 'y'.
+  // This prints "position 8 would have two different values", and doesn't write the 'y'.
   strip.set_fragment(7, ['y', 'q']) catch refusal { Console.print("{refusal}") }
   Console.print(strip.values().map(value => "{value else '?'}").join(""))  // ?x?z??x?z?
 }
@@ -146,7 +146,7 @@ A chain is a list of steps, each starting where the last one ended. A step has t
 
 A tie, a write or a fragment that's refused changes nothing, and fails with a `Refusal`:
 - `:conflict(a, b)`: the tie would connect positions `a` and `b`, which hold different values.
-- `:already_known(position)`: the write would replace a different value.
+- `:already_known(position)`: the position would have two different values. The other is one that it shows, or one that an earlier cell of the same fragment gives its group.
 - `:out_of_range`: the stretch or position isn't inside the array, or the length is negative.
 
 `clear` fails with `:out_of_range` too, if its position isn't inside the array.

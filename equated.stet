@@ -55,7 +55,8 @@ pub type Refusal =
   | out_of_range
   // The tie would connect these two positions, which hold different values.
   | conflict(Int, Int)
-  // The write was to this position, which already has a different value.
+  // This position would have two different values. The other is one that it shows, or one that an
+  // earlier cell of the same fragment gives its group.
   | already_known(Int)
 
 Refusal is Shown {
@@ -63,7 +64,7 @@ Refusal is Shown {
     match self {
       :out_of_range => "the stretch or position isn't inside the array"
       :conflict(a, b) => "it would tie positions {a} and {b}, which hold different values"
-      :already_known(position) => "position {position} already has a different value"
+      :already_known(position) => "position {position} would have two different values"
     }
   }
 }

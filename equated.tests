@@ -124,7 +124,7 @@ test "groups follow chains of ties, and come in order" {
 
 test "a refusal explains itself" {
   expect "{Refusal.conflict(2, 5)}" == "it would tie positions 2 and 5, which hold different values"
-  expect "{Refusal.already_known(1)}" == "position 1 already has a different value"
+  expect "{Refusal.already_known(1)}" == "position 1 would have two different values"
   expect "{Refusal.out_of_range}" == "the stretch or position isn't inside the array"
   expect "{NotStanding { number: 7 }}" == "no standing declaration has the number 7"
 }

@@ -48,5 +48,5 @@ END
 stet release
 test "$(out/main)" = "[[0, 3], [1, 2]], 1 free
 3 of 4 stand, true, (1, 0)
-position 2 already has a different value
+position 2 would have two different values
 6 made, 0 free"
