@@ -1,7 +1,7 @@
 # Notes
 
 ## Open questions
-None.
+- May `declarations()` or `Statement` change, so that a tie's memory doesn't depend on the type of value? `declarations()` lends a slice whose items each have room for a value. Putting a `Box` in `:set` would break programs that build that case or compare its value. Making the list on each call would break code whose values can't be copied, and slow down code that calls it often. For now today's programs come first, and README.md gives the limit and a way around it, under "Large values".
 
 ## Rules that must always hold
 1. Two positions are tied exactly when a chain of my standing declarations connects them, whatever order I made them in.

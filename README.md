@@ -156,11 +156,23 @@ A withdrawal that names a number which isn't standing withdraws nothing, and fai
 Reading or asking about a position outside the array panics, as an index does. So does giving `new` a negative size.
 
 ## Speed
-Long ties go through blocks of 8, 64, 512... cells, and skip any two blocks that are known to be tied. On `n` cells, `m` accepted ties take O((m + n log n) log n) time in all, however long they are. A refused tie keeps none of its work, so each one can take time in proportion to its length, and a search that tries many long ties can be quadratic. A write or a read of one position is O(log n), a fragment is that for each of its cells, and the counts are O(1). Memory is O(n log n) at most, plus a little for each standing declaration.
+Long ties go through blocks of 8, 64, 512... cells, and skip any two blocks that are known to be tied. On `n` cells, `m` accepted ties take O((m + n log n) log n) time in all, however long they are. A refused tie keeps none of its work, so each one can take time in proportion to its length, and a search that tries many long ties can be quadratic. A write or a read of one position is O(log n), a fragment is that for each of its cells, and the counts are O(1). Memory is O(n log n) at most, plus an amount for each standing declaration.
 
 A withdrawal undoes every declaration back to the oldest that it names, and makes the others again. So withdrawing the newest costs about what making it did, and any other costs at most about as much as declaring everything again. To withdraw several, name them in one call. `clear` looks through all the standing declarations, and then makes one withdrawal. A reason takes O(n log n) time at most, and O(n) even if its chain is short.
 
 On a million cells, a million random ties that average 250,000 cells each take about 3 seconds and 500 MB (test/large.stet). Most of that memory is what a withdrawal needs, and a copy of the array copies it too. Among 100,000 long ties, making and withdrawing a short guess takes a microsecond or two, withdrawing the oldest tie takes about as long as they all took, and a reason takes 10 to 200 ms. Clearing a stitch that was written 37,500 times, among 300,000 declarations, takes about 10 ms (test/guesses.stet).
+
+### Large values
+**Each standing declaration has room for a value, even if it's a tie.** It takes 24 bytes more than a value does, and at least 40. That's because `declarations()` lends you the array's own list, whose items are all the same size. Only what a value holds inline counts, such as a fixed-size array or a record's fields, and not the contents of a `Text`, `List`, `Map`, `Box` or `Frozen`.
+
+So hold a large value in a `Box` or a `Frozen`, as in `EquatedArray<Box<[u32; 1024]>>` and `array.set(0, Box.of(tile))`. They compare by their contents, so the answers are the same.
+
+| Type of value | Memory for a million ties |
+|-|-|
+| `Int` | 40 MB |
+| `Text` or `List<u32>` | 46 MB |
+| `[u32; 1024]` | 3,930 MB |
+| `Box<[u32; 1024]>` or `Frozen<[u32; 1024]>` | 40 MB |
 
 ## What's proved
 Ties and values:
@@ -213,7 +225,7 @@ That the position you give to `value`, `are_tied`, `group`, `why_tied` or `why_v
 ### Only tested
 - The time of all other work, such as making a level of blocks, comparing a fragment's cells with each other, withdrawing, clearing, finding reasons, listing groups and reading the counts. test/speed.stet and test/guesses.stet make the worst calls on a million cells, under a limit on processor time.
 - That the order of calls doesn't matter for floats, with NaNs and both zeros among them, and that after a withdrawal they're bit for bit those of a new array, and `clear` leaves those of other groups bit for bit.
-- That memory doesn't grow with withdrawn declarations (test/guesses.stet).
+- That memory doesn't grow with withdrawn declarations (test/guesses.stet), and that a million ties take under 100 MB if large values are in a `Box` or a `Frozen` (test/tiles.stet).
 - The wording of a refusal.
 - That this page's programs run, and print what "It prints" shows (test/readme.sh).
 - That `stet add` warns of no guard or loop, and that a program with its own `==` can be released (test/importer.sh). So can one that holds such records in arrays, lists, maps and other containers, even if their `==` may overflow, panic or never end (test/fractions.sh, and the scripts in slow/, which are run by hand).
