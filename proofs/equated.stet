@@ -34,10 +34,6 @@ proof fn tie_keeps_writes<T: Owned + Equal>(before: EquatedArray<T>, after: Equa
     } by {
       if declaration.statement is :set(position, _) {
         spec writes = before.cells.writes
-        prove identical(
-          after.known(position),
-          value_shown(after.grouping(), writes, before.log, position),
-        )
         likeness_spreads(
           before.log,
           write_shown(before.grouping(), writes, position),
@@ -74,10 +70,6 @@ proof fn withdrawal_keeps_writes<T: Owned + Equal>(
         writes_are_facts(after.cells, facts)
         spec shown = write_shown(after.grouping(), after.cells.writes, position) else 0
         if after.log[shown].statement is :set(source, _) {
-          prove after.grouping()[source] == after.grouping()[position]
-          prove identical(before.known(source), before.known(position))
-          prove are_alike(before.known(position), value_of(after.log[shown]))
-          prove are_alike(before.known(position), value_of(declaration))
           spec was_shown = write_shown(before.grouping(), before.cells.writes, position) else 0
           likeness_of_writes(before.log, before.log[was_shown], after.log[shown], declaration)
         }

@@ -121,20 +121,12 @@ pub proof fn facts_make_groups(cells: Cells, facts: [Fact], labels: [Int]) {
   require is_storable(labels)
   claim includes(labels, cells.roots())
 
-  prove has_declared_joins(cells, facts)
-
   // Without this step the search is long, and an importer's release may give up on it.
   prove every join in cells.joins() { labels.get(join.from) == labels.get(join.to) } by {
     prove is_declared(facts, join.turn, labels.size, join.from, join.to)
-    if facts[join.turn] is :tie(tie) { connection_holds(tie, labels, join.from, join.to) }
   }
 
   joins_make_groups(cells, labels, cells.joins().size)
-}
-
-proof fn connection_holds(tie: Tie, labels: [Int], a: Int, b: Int) {
-  require is_storable(labels), tie.connects(labels.size, a, b), tie.holds_in(labels)
-  claim labels.get(a) == labels.get(b)
 }
 
 // Every write in the cells is a fact about a position in its group.

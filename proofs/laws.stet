@@ -165,7 +165,6 @@ proof fn clearing_keeps_values(before: EquatedArray<Int>, after: EquatedArray<In
     }
 
     if source_of(before, p) is some(write) and not before.are_tied(p, position) {
-      prove after.declarations().has(write)
       source_is_shown(after, write, p)
     }
   }
