@@ -7,6 +7,7 @@ set -eu
 package=$PWD
 folder=$(mktemp -d)
 trap 'rm -rf "$folder"' EXIT
+export STET_CACHE="$folder/cache"  # A user doesn't have the proofs that this machine has kept.
 stet new "$folder/user" tool empty >/dev/null
 cd "$folder/user"
 stet add "$package" me/equated
