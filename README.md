@@ -217,13 +217,13 @@ Speed, on `n` cells. It's counted in *lookups*, each of which finds the group of
 - The proofs don't cover running out of memory, or a panic or an endless loop in your own type's `==`.
 - The proofs about speed count lookups and links, and no other work.
 
-`stet add` repeats the proofs that rule out panics, and your release repeats some for your type of value. `stet prove deps` repeats them all. Each can take a minute or two the first time.
+`stet add` repeats the proofs that rule out panics, and your release repeats some for your type of value. `stet prove deps` repeats them all. Each can take a minute or two the first time. No type of value is known to fail them, but that's only tested, so if yours has its own `==`, try `stet release` early.
 
 ### Checked at run time
 That the position you give to `value`, `are_tied`, `group`, `why_tied` or `why_value` is inside the array, and that the size you give to `new` isn't negative.
 
 ### Only tested
-- The time of all other work, such as making a level of blocks, comparing a fragment's cells with each other, withdrawing, clearing, finding reasons, listing groups and reading the counts. test/speed.stet and test/guesses.stet make the worst calls on a million cells, under a limit on processor time.
+- The time of all other work, such as making a level of blocks, comparing a fragment's cells with each other, withdrawing, clearing, finding reasons, listing groups and reading the counts. test/speed.stet and test/guesses.stet make the worst calls on up to a million cells, under a limit on processor time.
 - That the order of calls doesn't matter for floats, with NaNs and both zeros among them, and that after a withdrawal they're bit for bit those of a new array, and `clear` leaves those of other groups bit for bit.
 - That memory doesn't grow with withdrawn declarations (test/guesses.stet), and that a million ties take under 100 MB if large values are in a `Box` or a `Frozen` (test/tiles.stet).
 - The wording of a refusal.
