@@ -1,5 +1,7 @@
 // Tests of writes, ties, groups and declarations. Each part of equated.stet has its own tests.
-import ./helpers { array_of, fragment_of, shown }
+import sim
+import tasks
+import ./helpers { array_of, fragment_of, shown, standing }
 
 // Writes
 
@@ -116,6 +118,33 @@ test "groups follow chains of ties, and come in order" {
   expect array.group_count() == 3 and array.free_choices() == 2
 }
 
+// The ends of the array
+
+test "an array with no positions takes only an empty tie or fragment" {
+  var array = array_of("")
+  expect array.values().is_empty() and array.groups().is_empty()
+  expect array.group_count() == 0 and array.free_choices() == 0
+  expect array.set(0, 'a') fails :out_of_range
+  expect array.clear(0) fails :out_of_range
+  array.set_fragment(0, [])
+  expect array.last_number() == 0 and array.why_refused(0, 0, 0) == :accepted
+  array.tie(0, 0, 0)
+  expect standing(array) == [1]
+  array.withdraw([1])
+  expect standing(array).is_empty()
+}
+
+test "reading a position outside the array panics, and so does a negative size" {
+  array = array_of("....")
+  outside = each(-1, 4)
+  sim.allow_panics(5)
+  expect tasks.isolated(() => array.value(outside) is none) fails tasks.StopReport(_)
+  expect tasks.isolated(() => array.group(outside)) fails tasks.StopReport(_)
+  expect tasks.isolated(() => array.are_tied(outside, 0)) fails tasks.StopReport(_)
+  expect tasks.isolated(() => array.are_tied(0, outside)) fails tasks.StopReport(_)
+  expect tasks.isolated(() => EquatedArray<Char>.new(min(outside, -1))) fails tasks.StopReport(_)
+}
+
 // Declarations
 
 test "every accepted call is numbered and listed, even if it adds nothing" {
@@ -160,6 +189,20 @@ test "a copy can be changed without touching the original" {
   var trial = copy array
   trial.tie(0, 1, 1)
   expect shown(trial) == "aa" and shown(array) == "a."
+}
+
+test "a copy and its original each number and withdraw their own declarations" {
+  var array = array_of("....")
+  array.tie(0, 2, 2)
+  array.set(0, 'a')
+  var other = copy array
+  other.withdraw([1])
+  other.set(2, 'b')
+  array.set(1, 'c')
+  expect shown(array) == "acac"
+  array.clear(2)
+  expect shown(array) == ".c.c" and standing(array) == [1, 3]
+  expect shown(other) == "a.b." and standing(other) == [2, 3]
 }
 
 test "values are compared by ==, so NaNs conflict and the two zeros don't" {

@@ -38,6 +38,17 @@ test "declarations that added nothing take over from those that are withdrawn" {
   expect array.last_number() == 6 and array.group_count() == 100
 }
 
+test "a reversed tie is still reversed after an older write is withdrawn" {
+  var array = EquatedArray<Int>.new(200)
+  array.set(0, 1)
+  array.tie_reversed(0, 100, 100)
+  array.set(198, 2)
+  array.withdraw([1])
+  expect array.value(199) is none and array.group_count() == 100 and array.free_choices() == 99
+  expect array.value(1) == 2 and array.why_value(1) == Source { write: 3, chain: [step(198, 1, 2)] }
+  expect array.declarations()[0] is Declaration { number: 2, statement: :tie_reversed(0, 100, 100) }
+}
+
 test "a group shows the zero that's left when the other is withdrawn" {
   var array = EquatedArray<F64>.new(1)
   array.set(0, 0.0)
@@ -68,6 +79,29 @@ test "clearing a position withdraws the writes in its group, so that it can be c
   expect shown(array) == ".bc.bca." and standing(array) == [1, 3, 4, 6, 7, 8]
   array.set(3, 'z')
   expect shown(array) == "zbczbca." and array.last_number() == 9
+}
+
+test "a tie that was refused is accepted once one of its values is cleared" {
+  var array = array_of("a..b..")
+  array.tie(3, 5, 1)
+  array.set(5, 'b')
+  expect array.tie(0, 3, 2) fails :conflict(_, _)
+  array.clear(5)
+  expect standing(array) == [1, 3]
+  array.tie(0, 3, 2)
+  expect array.last_number() == 5 and shown(array) == "a..a.a"
+  expect array.group_count() == 3 and array.free_choices() == 2
+}
+
+test "clearing goes by the ties that stand, and what it withdraws can't be withdrawn again" {
+  var array = array_of("a.aa")
+  array.tie(0, 2, 1)
+  array.tie(2, 3, 1)
+  array.withdraw([5])
+  array.clear(0)
+  expect shown(array) == "...a"
+  expect array.withdraw([4, 2]) fails NotStanding { number: 2 }
+  expect standing(array) == [3, 4]
 }
 
 test "clearing a position outside the array is refused" {
