@@ -1,7 +1,9 @@
-// Makes and withdraws guesses on a million cells, and asks for the reasons that take longest.
+// Makes and withdraws guesses on up to a million cells, asks for the reasons that take longest, and
+// clears positions that have been written many times.
 import equated { EquatedArray }
 import random
 import tasks
+import ./support/checks { check, within_limits }
 
 const size = 1_000_000
 const tie_count = 100_000
@@ -10,19 +12,6 @@ const tie_count = 100_000
 const cpu_limit = 30s
 const reason_limit = 5s
 const clear_limit = 2s
-
-fn check(is_right: Bool, what: Str) {
-  if not is_right { panic("wrong: {what}") }
-}
-
-fn within_limits<E: Copy>(what: Str, limits: tasks.Limits, work: fn() fails E) fails E {
-  start = Clock.monotonic()
-  tasks.isolated(limits, f: () => work()) catch tasks.StopReport(report) {
-    panic("{what}: {report}")
-  }
-
-  Console.print("{what}: {Clock.monotonic() - start}")
-}
 
 fn guess_among_long_ties() {
   var array = EquatedArray<Int>.new(size)

@@ -2,13 +2,10 @@
 // would take over 10^11 steps.
 import equated { EquatedArray }
 import random
+import ./support/checks { check, timed }
 
 const size = 1_000_000
 const period = 1000
-
-fn check(is_right: Bool, what: Str) {
-  if not is_right { panic("wrong: {what}") }
-}
 
 // The hidden pattern repeats every `period` cells, and each repeat is a palindrome.
 fn hidden(position: Int) -> Int { min(position % period, period - 1 - position % period) }
@@ -26,12 +23,6 @@ fn declare_ties(edit array: EquatedArray<Int>, count: Int) {
       array.tie_reversed(first, repeat + (-first - length).floor_mod(period), length)
     }
   }
-}
-
-fn timed<E>(what: Str, work: fn() fails E) fails E {
-  start = Clock.monotonic()
-  work()
-  Console.print("{what}: {Clock.monotonic() - start}")
 }
 
 fn main() {

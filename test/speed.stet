@@ -2,31 +2,16 @@
 // Each case takes well under a second, and would take many minutes if it became quadratic.
 import equated { EquatedArray }
 import tasks
+import ./support/checks { check, within_limits }
 
 const size = 1_000_000
-const cpu_limit = 15s
+const limits = tasks.Limits { cpu: :total(15s) }
 
 // Each makes one long chain of ties, which a forest has to keep from becoming one long path.
 type Chain = forward | backward | cell_by_cell_up | cell_by_cell_down | reflected
 
 // Groups are joined in a different way when neither, one or both of them have a value.
 type Filling = empty | first_cell | last_cell | every_cell
-
-fn check(is_right: Bool, what: Str) {
-  if not is_right { panic("wrong: {what}") }
-}
-
-fn in_time<E: Copy>(what: Str, work: fn() fails E) fails E {
-  start = Clock.monotonic()
-  tasks.isolated(
-    limits: tasks.Limits { cpu: :total(cpu_limit) },
-    () => work(),
-  ) catch tasks.StopReport(report) {
-    panic("{what}: {report}")
-  }
-
-  Console.print("{what}: {Clock.monotonic() - start}")
-}
 
 fn read_after_chain(chain: Chain, filling: Filling) {
   var array = EquatedArray<Int>.new(size)
@@ -130,14 +115,14 @@ fn fill_with_one_fragment() {
 fn main() {
   for chain in Chain.all {
     for filling in Filling.all {
-      in_time("{chain.name}, {filling.name}", () => read_after_chain(chain, filling))
+      within_limits("{chain.name}, {filling.name}", limits, () => read_after_chain(chain, filling))
     }
   }
 
-  in_time("long ties that add nothing", () => repeat_long_ties())
-  in_time("short ties that are refused", () => refuse_short_ties())
-  in_time("small groups and the counts", () => read_small_groups())
-  in_time("short fragments that are refused", () => refuse_short_fragments())
-  in_time("short fragments that are corrected", () => correct_short_fragments())
-  in_time("a fragment as long as the array", () => fill_with_one_fragment())
+  within_limits("long ties that add nothing", limits, () => repeat_long_ties())
+  within_limits("short ties that are refused", limits, () => refuse_short_ties())
+  within_limits("small groups and the counts", limits, () => read_small_groups())
+  within_limits("short fragments that are refused", limits, () => refuse_short_fragments())
+  within_limits("short fragments that are corrected", limits, () => correct_short_fragments())
+  within_limits("a fragment as long as the array", limits, () => fill_with_one_fragment())
 }

@@ -2,12 +2,9 @@
 // values. With the tiles themselves as the values, this would take 4 GB.
 import equated { EquatedArray }
 import tasks
+import ./support/checks { check }
 
 type Tile = [u32; 1024]
-
-fn check(is_right: Bool, what: Str) {
-  if not is_right { panic("wrong: {what}") }
-}
 
 fn tie_tiles<T: Owned + Equal + Copy>(tile: T) {
   var array = EquatedArray<T>.new(1000)
