@@ -4,13 +4,8 @@
 # Run this from the package's folder.
 set -eu
 
-package=$PWD
-folder=$(mktemp -d)
-trap 'rm -rf "$folder"' EXIT
-export STET_CACHE="$folder/cache"
-stet new "$folder/user" tool empty >/dev/null
-cd "$folder/user"
+cache=empty
+. test/support/new_program.sh
 
-stet add "$package" me/equated >added.txt 2>&1 || { cat added.txt; exit 1; }
 grep 'stet prove deps' added.txt
 stet prove deps

@@ -4,13 +4,8 @@
 # type of value, so each type can fail by itself. Run this from the package's folder.
 set -eu
 
-package=$PWD
-folder=$(mktemp -d)
-trap 'rm -rf "$folder"' EXIT
-export STET_CACHE="$folder/cache"  # A user doesn't have the proofs that this machine has kept.
-stet new "$folder/user" tool empty >/dev/null
-cd "$folder/user"
-stet add "$package" me/equated
+cache=empty
+. test/support/new_program.sh
 
 failures=0
 

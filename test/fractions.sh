@@ -3,12 +3,7 @@
 # it's given: array, list or map. All three take over a minute, so two are left to slow/.
 set -eu
 
-package=$PWD
-folder=$(mktemp -d)
-trap 'rm -rf "$folder"' EXIT
-stet new "$folder/user" tool empty >/dev/null
-cd "$folder/user"
-stet add "$package" me/equated
+. test/support/new_program.sh
 
 # Takes the type of a pair, and an expression that makes one of `a` and `b`.
 release_with() {

@@ -2,13 +2,8 @@
 # Adds the package to a new program, as a user would, and releases that program.
 set -eu
 
-package=$PWD
-folder=$(mktemp -d)
-trap 'rm -rf "$folder"' EXIT
-stet new "$folder/user" tool empty >/dev/null
-cd "$folder/user"
+. test/support/new_program.sh
 
-stet add "$package" me/equated >added.txt 2>&1 || { cat added.txt; exit 1; }
 if grep -E 'unproved|could panic|may not terminate' added.txt; then exit 1; fi
 
 # A program proves the package's claims again for its own type of value. This one's == could

@@ -3,12 +3,7 @@
 # block that follows it, if there is one.
 set -eu
 
-package=$PWD
-folder=$(mktemp -d)
-trap 'rm -rf "$folder"' EXIT
-stet new "$folder/user" tool empty >/dev/null
-cd "$folder/user"
-stet add "$package" me/equated
+. test/support/new_program.sh
 
 awk -v folder="$folder" '
   /^```stet$/ { file = folder "/" ++count ".stet"; next }
