@@ -3,6 +3,8 @@
 import equated { EquatedArray, NotStanding, Refusal, Statement, Step }
 import random
 
+// The model
+
 // The declarations that stand. Everything else is worked out from them when it's needed.
 type Model {
   size: Size,
@@ -50,6 +52,10 @@ fn Model.group_values(self) -> Map<Int, Int>? {
 
 fn Model.has(self, start: Int, length: Int) -> Bool {
   start >= 0 and length >= 0 and start + length <= @size
+}
+
+fn Model.call(self, number: Int) -> Call {
+  (@standing.first_where(each => each.0 == number) else panic("{number} isn't standing")).1
 }
 
 fn Model.apply(edit self, call: Call) -> Outcome {
@@ -117,6 +123,27 @@ fn Model.set_fragment(edit self, start: Int, fragment: [Int?]) -> Refusal? {
   self = next
   none
 }
+
+// Returns every true sentence that could explain a refusal of these cells. They lie in the array.
+fn Model.true_refusals(self, start: Int, fragment: [Int?]) -> List<Text> {
+  labels = @labels()
+  var writes = copy @writes
+  for offset, cell in fragment {
+    if cell is some(value) { writes.push((start + offset, value)) }
+  }
+
+  var sentences = List<Text>()
+  for position, label in labels {
+    values = writes.filter(write => labels[write.0] == label).map(write => write.1)
+    if Set.of(values).size > 1 {
+      sentences.push("position {position} would have two different values")
+    }
+  }
+
+  sentences
+}
+
+// Comparing an array with the model
 
 fn call_of(statement: Statement<Int>) -> Call {
   match statement {
@@ -204,67 +231,6 @@ fn act(edit array: EquatedArray<Int>, edit model: Model, action: Action) {
   expect array.declarations().map(each => (each.number, call_of(each.statement))) == model.standing
 }
 
-fn every_tie(size: Size) -> List<Call> {
-  var ties = List<Call>()
-  for length in 1..=size {
-    for a in 0..=size - length {
-      for b in 0..=size - length {
-        ties.extend([:tie(a, b, length), :tie_reversed(a, b, length)])
-      }
-    }
-  }
-
-  ties
-}
-
-test "every two ties on five cells with two values agree with the model" {
-  ties = every_tie(5)
-  for first in ties {
-    for second in ties { compare(5, [:set(0, 1), :set(3, 2), first, second]) }
-  }
-}
-
-type Near = Int where -1 <= it <= 12
-type NearCall = tie(Near, Near, Near) | tie_reversed(Near, Near, Near) | set(Near, Bool)
-
-test "any calls on a small array agree with the model" (calls: List<NearCall>) {
-  compare(11, calls.map(call => match call {
-    :tie(a, b, length) => Call.tie(a, b, length)
-    :tie_reversed(a, b, length) => Call.tie_reversed(a, b, length)
-    :set(position, value) => Call.set(position, Int(value))
-  }))
-}
-
-// Starts are multiples of `grid`, so that long ties meet again before everything is in one group.
-// Earlier calls are often repeated, since a refused tie mustn't be remembered as made.
-fn random_calls(edit rng: random.Rng, size: Size, count: Size) -> List<Call> {
-  grid = 1 + rng.below(size / 8 + 1)
-  var calls = List<Call>()
-  for _ in 0..count {
-    length = rng.below(size / (1 + rng.below(4)) + 1)
-    a = rng.below(size - length + 1) / grid * grid
-    b = rng.below(size - length + 1) / grid * grid
-    calls.push(match rng.below(8) {
-      0 | 1 => :set(rng.below(size), rng.below(2))
-      2 | 3 => :tie_reversed(a, b, length)
-      4 if not calls.is_empty() => calls[rng.below(calls.size)]
-      else => :tie(a, b, length)
-    })
-  }
-
-  calls
-}
-
-test "long overlapping ties agree with the model" {
-  var rng = random.new(each(0..20))
-  size = each(8, 9, 63, 64, 65, 200, 513, 1100)
-  compare(size, random_calls(edit rng, size, 25))
-}
-
-fn Model.call(self, number: Int) -> Call {
-  (@standing.first_where(each => each.0 == number) else panic("{number} isn't standing")).1
-}
-
 // Checks all that NOTES.md and README.md ask of a chain.
 fn Model.expect_chain(self, chain: [Step], from: Int, to: Int, proposed: Call? = none) {
   var visited: List<Int> = [from]
@@ -320,6 +286,49 @@ fn expect_verdict(array: EquatedArray<Int>, model: Model, call: Call) {
   }
 }
 
+// Making up calls
+
+fn every_tie(size: Size) -> List<Call> {
+  var ties = List<Call>()
+  for length in 1..=size {
+    for a in 0..=size - length {
+      for b in 0..=size - length {
+        ties.extend([:tie(a, b, length), :tie_reversed(a, b, length)])
+      }
+    }
+  }
+
+  ties
+}
+
+// Each digit of the code, in base 3, is a hole or one of two values.
+fn coded_fragment(code: Int, size: Size) -> List<Int?> {
+  List.filled_by(size, offset => {
+    digit = code / 3.pow(offset) % 3
+    if digit == 0 { none } else { digit }
+  })
+}
+
+// Starts are multiples of `grid`, so that long ties meet again before everything is in one group.
+// Earlier calls are often repeated, since a refused tie mustn't be remembered as made.
+fn random_calls(edit rng: random.Rng, size: Size, count: Size) -> List<Call> {
+  grid = 1 + rng.below(size / 8 + 1)
+  var calls = List<Call>()
+  for _ in 0..count {
+    length = rng.below(size / (1 + rng.below(4)) + 1)
+    a = rng.below(size - length + 1) / grid * grid
+    b = rng.below(size - length + 1) / grid * grid
+    calls.push(match rng.below(8) {
+      0 | 1 => :set(rng.below(size), rng.below(2))
+      2 | 3 => :tie_reversed(a, b, length)
+      4 if not calls.is_empty() => calls[rng.below(calls.size)]
+      else => :tie(a, b, length)
+    })
+  }
+
+  calls
+}
+
 // Picks the newest declaration, or up to three of any age, which may repeat or be gone already.
 fn random_numbers(edit rng: random.Rng, model: Model) -> List<Int> {
   if rng.below(2) == 0 and model.standing.last() is some((newest, _)) { return [newest] }
@@ -331,6 +340,39 @@ fn random_numbers(edit rng: random.Rng, model: Model) -> List<Int> {
     }
   })
 }
+
+// Most values agree with each other, so that long fragments are often accepted.
+fn random_fragment(edit rng: random.Rng, size: Size) -> List<Int?> {
+  List.filled_by(size, _ => if rng.below(3) == 0 { none } else { Int(rng.below(12) == 0) })
+}
+
+// Ties and writes
+
+test "every two ties on five cells with two values agree with the model" {
+  ties = every_tie(5)
+  for first in ties {
+    for second in ties { compare(5, [:set(0, 1), :set(3, 2), first, second]) }
+  }
+}
+
+type Near = Int where -1 <= it <= 12
+type NearCall = tie(Near, Near, Near) | tie_reversed(Near, Near, Near) | set(Near, Bool)
+
+test "any calls on a small array agree with the model" (calls: List<NearCall>) {
+  compare(11, calls.map(call => match call {
+    :tie(a, b, length) => Call.tie(a, b, length)
+    :tie_reversed(a, b, length) => Call.tie_reversed(a, b, length)
+    :set(position, value) => Call.set(position, Int(value))
+  }))
+}
+
+test "long overlapping ties agree with the model" {
+  var rng = random.new(each(0..20))
+  size = each(8, 9, 63, 64, 65, 200, 513, 1100)
+  compare(size, random_calls(edit rng, size, 25))
+}
+
+// Withdrawals and reasons
 
 test "withdrawals and reasons among ties of any length agree with the model" {
   var rng = random.new(each(0..12))
@@ -383,13 +425,7 @@ test "long chains of short ties agree with the model" {
   }
 }
 
-// Each digit of the code, in base 3, is a hole or one of two values.
-fn coded_fragment(code: Int, size: Size) -> List<Int?> {
-  List.filled_by(size, offset => {
-    digit = code / 3.pow(offset) % 3
-    if digit == 0 { none } else { digit }
-  })
-}
+// Fragments and clearing
 
 test "every fragment of four cells, after any tie and a write, agrees with the model" {
   start = each(0, 1)
@@ -401,25 +437,6 @@ test "every fragment of four cells, after any tie and a write, agrees with the m
       act(edit trial, edit trial_model, :set_fragment(start, coded_fragment(code, 4)))
     }
   }
-}
-
-// Returns every true sentence that could explain a refusal of these cells. They lie in the array.
-fn Model.true_refusals(self, start: Int, fragment: [Int?]) -> List<Text> {
-  labels = @labels()
-  var writes = copy @writes
-  for offset, cell in fragment {
-    if cell is some(value) { writes.push((start + offset, value)) }
-  }
-
-  var sentences = List<Text>()
-  for position, label in labels {
-    values = writes.filter(write => labels[write.0] == label).map(write => write.1)
-    if Set.of(values).size > 1 {
-      sentences.push("position {position} would have two different values")
-    }
-  }
-
-  sentences
 }
 
 test "what a refusal says of any write or fragment is true" {
@@ -443,40 +460,30 @@ test "what a refusal says of any write or fragment is true" {
   }
 }
 
-// Most values agree with each other, so that long fragments are often accepted.
-fn random_fragment(edit rng: random.Rng, size: Size) -> List<Int?> {
-  List.filled_by(size, _ => if rng.below(3) == 0 { none } else { Int(rng.below(12) == 0) })
-}
-
-test "fragments among ties, withdrawals and reasons agree with the model" {
+test "fragments and clearing among ties, withdrawals and reasons agree with the model" {
   var rng = random.new(each(0..12))
   size = each(1, 5, 9, 20, 65, 200)
+
+  // Runs that clear keep their fragments' starts in the array and seldom withdraw, so that there's
+  // more to clear.
+  is_clearing = each(false, true)
   var array = EquatedArray<Int>.new(size), model = Model { size }
   for call in random_calls(edit rng, size, 20) {
     act(edit array, edit model, :declare(call))
     fragment = random_fragment(edit rng, rng.below(min(size, 12) + 1))
-    act(edit array, edit model, :set_fragment(rng.below(size + 3) - 1, fragment))
-    act(edit array, edit model, :withdraw(random_numbers(edit rng, model)))
+    start = if is_clearing { rng.below(size) } else { rng.below(size + 3) - 1 }
+    act(edit array, edit model, :set_fragment(start, fragment))
+    if is_clearing { act(edit array, edit model, :clear(rng.below(size))) }
+    if not is_clearing or rng.below(4) == 0 {
+      act(edit array, edit model, :withdraw(random_numbers(edit rng, model)))
+    }
+
     expect_reasons(array, model, rng.below(size), rng.below(size))
   }
 }
 
-test "clearing among ties, fragments and withdrawals agrees with the model" {
-  var rng = random.new(each(0..12))
-  size = each(1, 5, 9, 20, 65, 200)
-  var array = EquatedArray<Int>.new(size), model = Model { size }
-  for call in random_calls(edit rng, size, 20) {
-    act(edit array, edit model, :declare(call))
-    fragment = random_fragment(edit rng, rng.below(min(size, 12) + 1))
-    act(edit array, edit model, :set_fragment(rng.below(size), fragment))
-    act(edit array, edit model, :clear(rng.below(size)))
-    if rng.below(4) == 0 {
-      act(edit array, edit model, :withdraw(random_numbers(edit rng, model)))
-    }
-  }
-}
+// Floats. The laws about order and withdrawal are only proved for integers.
 
-// The law about order is only proved for integers, so floats are compared with those.
 type Spot = Int where 0 <= it <= 5
 type FloatCall = tie(Spot, Spot, Spot) | tie_reversed(Spot, Spot, Spot) | set(Spot, Float)
 
@@ -522,6 +529,10 @@ fn expect_alike(floats: EquatedArray<F64>, integers: EquatedArray<Int>) {
   }
 }
 
+fn bits(array: EquatedArray<F64>) -> List<u64?> {
+  array.values().map(value => value.map(x => x.bits()))
+}
+
 test "floats act as integers do, in either order" (calls: List<FloatCall>) {
   var floats = EquatedArray<F64>.new(6), integers = EquatedArray<Int>.new(6)
   var accepted = List<FloatCall>()
@@ -535,10 +546,6 @@ test "floats act as integers do, in either order" (calls: List<FloatCall>) {
   var backward = EquatedArray<F64>.new(6)
   for call in reverse accepted { expect is_accepted(edit backward, call) }
   expect_alike(backward, integers)
-}
-
-fn bits(array: EquatedArray<F64>) -> List<u64?> {
-  array.values().map(value => value.map(x => x.bits()))
 }
 
 test "after a withdrawal, floats are bit for bit those of a new array" (
