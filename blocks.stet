@@ -11,7 +11,7 @@ import ./cells {
   Cells, Conflict, are_logged, block_is_part, is_merged, keeps_values, part_is_seen, tie_begins,
   turn_is_undone, values_are_still_kept, values_stay,
 }
-import ./chains { connects, honors, includes, is_implied }
+import ./groupings { connects, honors, includes, is_implied }
 import ./declarations { Declaration }
 import ./forest { Forest, is_attached, join_count, past_is_kept }
 import ./logarithm { log2 }

@@ -1,7 +1,7 @@
 // The array's positions, one by one: which group each is in, and what each group holds.
 part proofs/cells
 
-import ./chains { connects, connects_alone, group_of, honors, honors_at, includes, is_implied }
+import ./groupings { connects, connects_alone, group_of, honors, honors_at, includes, is_implied }
 import ./declarations {
   Declaration, are_alike, are_equal, differ, has_consistent_equality, likeness_spreads, value_at,
   written,

@@ -13,7 +13,7 @@ import ./cells {
   Cells, are_logged, block_is_part, is_merged, keeps_values, value_shown, write_shown,
   writes_reach_roots,
 }
-import ./chains { firsts, group_is_listed, group_of, honors, includes, is_first, is_storable }
+import ./groupings { firsts, group_is_listed, group_of, honors, includes, is_first, is_storable }
 import ./counting { count_at_most }
 import ./declarations {
   are_alike, are_equal, differ, has_consistent_equality, likeness_of_writes, likeness_spreads,
@@ -22,8 +22,8 @@ import ./declarations {
 import ./facts {
   fact_is_undone, fact_of, facts_make_groups, facts_of, facts_with, follows,
   follows_has_declared_joins, has_declared_joins, hops_are_declared, joins_are_declared,
-  nothing_follows, places_match, refusal_follows, tie_follows, ties_are_facts, ties_hold,
-  write_follows, write_is_shown, writes_are_facts,
+  places_match, refusal_follows, tie_follows, ties_are_facts, ties_hold, write_follows,
+  write_is_shown, writes_are_facts,
 }
 import ./forest { Forest, is_root }
 import ./logarithm { log2 }
@@ -49,9 +49,11 @@ pub type Declaration<T: Owned> = declarations.Declaration<T>
 // `:set(position, value)`.
 pub type Statement<T: Owned> = declarations.Statement<T>
 
-// Why a tie or a write was refused. The array is then as it was before the call.
+// Why a tie, a write, a fragment or a `clear` was refused. The array is then as it was before the
+// call.
 pub type Refusal =
-  // The stretch or position isn't inside the array, or the length is negative.
+  // The stretch, fragment or position isn't inside the array, or the length is negative. This is
+  // the only reason that `clear` is refused.
   | out_of_range
   // The tie would connect these two positions, which hold different values.
   | conflict(Int, Int)

@@ -3,7 +3,7 @@
 part proofs/facts
 
 import ./cells { Cells, growth_is_seen, joins_make_groups, part_is_seen, writes_reach_roots }
-import ./chains { honors, includes, is_storable }
+import ./groupings { honors, includes, is_storable }
 import ./declarations { Declaration, Statement }
 import ./equated { Tie }
 import ./forest { trees_grew_since }

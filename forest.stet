@@ -373,11 +373,11 @@ spec fn records(journal: [Join], history: [Shape]) -> Bool {
 
   every i, join in journal {
     history[journal.size].links.get(join.child) is some(link)
-      and is_step(history[i], join, link - 1, history[i + 1])
+      and join_leads_to(history[i], join, link - 1, history[i + 1])
   }
 }
 
-spec fn is_step(before: Shape, join: Join, parent: Int, after: Shape) -> Bool {
+spec fn join_leads_to(before: Shape, join: Join, parent: Int, after: Shape) -> Bool {
   opaque
 
   can_attach(before, join.child, parent)

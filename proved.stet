@@ -1,7 +1,7 @@
 // This file is only here for its proofs. The package's users can't import it.
 part proofs/laws
 
-import ./chains { firsts, group_of, includes, is_first }
+import ./groupings { firsts, group_of, includes, is_first }
 import ./counting { count_at_most }
 import ./declarations { agree, are_equal, differ, has_consistent_equality, value_of }
 import ./equated {

@@ -48,7 +48,7 @@ pub fn EquatedArray.why_value(self, position: Int) -> Source? {
 
   proof follows_has_declared_joins(@cells, facts_of(@log))
   proof writes_are_facts(@cells, facts_of(@log))
-  (write, start) = @write_at(try @cells.write_shown_at(position))
+  (write, start) = @number_and_position(try @cells.write_shown_at(position))
   Source { write, chain: @steps(@cells, start, position, proof_only(none)) }
 }
 
@@ -105,13 +105,13 @@ fn EquatedArray.clash(self, trial: Cells, a: Int, b: Int, tie: ProofOnly<Tie>) -
   proof writes_are_facts(@cells, facts_of(@log))
   one = @cells.write_shown_at(a) else never
   other = @cells.write_shown_at(b) else never
-  (earlier, from) = @write_at(min(one, other))
-  (later, to) = @write_at(max(one, other))
+  (earlier, from) = @number_and_position(min(one, other))
+  (later, to) = @number_and_position(max(one, other))
   Clash { earlier, later, chain: @steps(trial, from, to, proof_only(some(tie))) }
 }
 
 // Returns the number and the position of the write that was made at a turn.
-fn EquatedArray.write_at(self, turn: Size) -> (Int, Int) {
+fn EquatedArray.number_and_position(self, turn: Size) -> (Int, Int) {
   proved require written(@log, turn) is not none
 
   declaration = @log.get(turn) else never

@@ -2,7 +2,7 @@
 // the whole array.
 part proofs/rings
 
-import ./chains { group_is_listed, group_of }
+import ./groupings { group_is_listed, group_of }
 import ./forest { is_attached }
 
 pub type Rings {
@@ -117,7 +117,7 @@ spec fn describes(layout: Layout, next: [Int]) -> Bool {
   require layout.labels.size == next.size
 
   (every p in 0..next.size { 0 <= layout.seats[p] < layout.sizes[p] })
-    and (every p in 0..next.size { layout.follows(p, next[p]) })
+    and (every p in 0..next.size { layout.is_next_seat(p, next[p]) })
     and every p in 0..next.size {
       every q in 0..next.size {
         if layout.labels[p] == layout.labels[q] {
@@ -128,7 +128,7 @@ spec fn describes(layout: Layout, next: [Int]) -> Bool {
 }
 
 // q has the seat after p's.
-spec fn Layout.follows(self, p: Int, q: Int) -> Bool {
+spec fn Layout.is_next_seat(self, p: Int, q: Int) -> Bool {
   require 0 <= p < @labels.size
 
   0 <= q < @labels.size

@@ -11,11 +11,6 @@ pub proof fn places_match(tie: Tie, size: Int) {
   }
 }
 
-pub proof fn nothing_follows(cells: Cells, facts: [Fact]) {
-  require facts.size == 0, cells.is_before(0)
-  claim follows(cells, facts)
-}
-
 pub proof fn joins_are_declared(before: Cells, after: Cells, facts: [Fact], tie: Tie) {
   spec size = after.size()
 

@@ -1,8 +1,9 @@
-// Says what it means for a chain of ties to connect two positions. Nothing here is compiled.
+// The terms in which claims speak of groups: how they're listed, and which positions a tie puts in
+// one. Nothing here is compiled.
 //
 // A grouping is a list of labels, one for each position, that puts equal labels in one group. A
-// chain connects two positions exactly when every grouping that honors its ties has them together.
-// Stretches are given by their places (see mirror.stet).
+// chain of ties connects two positions exactly when every grouping that honors those ties has them
+// together. Stretches are given by their places (see mirror.stet).
 
 // Whatever `inner` has in one group, `outer` has in one too.
 pub spec fn includes(outer: [Int], inner: [Int]) -> Bool {
