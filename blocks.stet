@@ -11,9 +11,9 @@ import ./cells {
   Cells, Conflict, are_logged, block_is_part, is_merged, keeps_values, part_is_seen, tie_begins,
   turn_is_undone, values_are_still_kept, values_stay,
 }
-import ./groupings { connects, honors, includes, is_implied }
 import ./declarations { Declaration }
 import ./forest { Forest, is_attached, join_count, past_is_kept }
+import ./groupings { connects, honors, includes, is_implied }
 import ./logarithm { log2 }
 
 // Blocks are 8, 64, 512... cells wide. Using every power of two was slower on a million cells, and

@@ -1,12 +1,10 @@
 // The array's positions, one by one: which group each is in, and what each group holds.
 part proofs/cells
 
-import ./groupings { connects, connects_alone, group_of, honors, honors_at, includes, is_implied }
-import ./declarations {
-  Declaration, are_alike, are_equal, differ, has_consistent_equality, likeness_spreads, value_at,
-  written,
-}
+import ./declarations { Declaration, value_at, written }
+import ./equality { are_alike, are_equal, differ, has_consistent_equality, likeness_spreads }
 import ./forest { Forest, is_attached, is_root, join_attaches, past_is_kept, trees_grow }
+import ./groupings { connects, connects_alone, group_of, honors, honors_at, includes, is_implied }
 import ./logarithm { log2 }
 import ./mirror { position_at }
 import ./paths { Hop, Joined, is_implied_by, is_path, joins_of, path, shortened, spans }

@@ -13,12 +13,9 @@ import ./cells {
   Cells, are_logged, block_is_part, is_merged, keeps_values, value_shown, write_shown,
   writes_reach_roots,
 }
-import ./groupings { firsts, group_is_listed, group_of, honors, includes, is_first, is_storable }
 import ./counting { count_at_most }
-import ./declarations {
-  are_alike, are_equal, differ, has_consistent_equality, likeness_of_writes, likeness_spreads,
-  value_at, value_of, written,
-}
+import ./declarations { value_at, value_of, written }
+import ./equality { are_alike, are_equal, differ, has_consistent_equality, likeness_spreads }
 import ./facts {
   fact_is_undone, fact_of, facts_make_groups, facts_of, facts_with, follows,
   follows_has_declared_joins, has_declared_joins, hops_are_declared, joins_are_declared,
@@ -26,6 +23,7 @@ import ./facts {
   write_is_shown, writes_are_facts,
 }
 import ./forest { Forest, is_root }
+import ./groupings { firsts, group_is_listed, group_of, honors, includes, is_first, is_storable }
 import ./logarithm { log2 }
 import ./mirror
 

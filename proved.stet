@@ -1,14 +1,15 @@
 // This file is only here for its proofs. The package's users can't import it.
 part proofs/laws
 
-import ./groupings { firsts, group_of, includes, is_first }
 import ./counting { count_at_most }
-import ./declarations { agree, are_equal, differ, has_consistent_equality, value_of }
+import ./declarations { value_of }
+import ./equality { agree, are_equal, differ, has_consistent_equality }
 import ./equated {
   Declaration, EquatedArray, Refusal, Tie, Verdict, block_joins_are_few, only_what_stands_counts,
 }
 import ./facts
 import ./forest { Forest }
+import ./groupings { firsts, group_of, includes, is_first }
 import ./logarithm { log2 }
 
 // A generic function is only proved for the types that it's given, and an importer's release proves
@@ -70,7 +71,7 @@ pub fn make(edit array: EquatedArray<Int>, call: Call) {
     Forest.root.calls.size <= 6 * array.size() and array.block_joins() == (old array).block_joins()
   }
 
-  proof integers_are_consistent(array)
+  proof integers_compare_as_usual(array)
   match call {
     :tie(first, second, length) => array.tie(first, second, length)
     :tie_reversed(first, second, length) => array.tie_reversed(first, second, length)
@@ -120,7 +121,7 @@ pub fn write_fragment(edit array: EquatedArray<Int>, start: Int, fragment: [Int?
     }
   }
 
-  proof integers_are_consistent(array)
+  proof integers_compare_as_usual(array)
   array.set_fragment(start, fragment)
 }
 
@@ -138,7 +139,7 @@ pub fn clear_value(edit array: EquatedArray<Int>, position: Int) {
       }
   }
 
-  proof integers_are_consistent(array)
+  proof integers_compare_as_usual(array)
   array.clear(position)
   proof if is_usual {
     clearing_keeps_groups(before, array, position)
@@ -161,7 +162,7 @@ pub fn tie_floats(
     }
   }
 
-  proof floats_are_consistent(array)
+  proof floats_compare_as_usual(array)
   if is_reversed {
     array.tie_reversed(first, second, length)
   } else {
@@ -197,7 +198,7 @@ pub fn withdrawing_is_starting_again(
   claim if array.shows_every_write() { result }
 
   var one = copy array
-  proof integers_are_consistent(array)
+  proof integers_compare_as_usual(array)
   one.withdraw(numbers) catch _ { return true }
 
   var other = EquatedArray<Int>.new(one.size())
@@ -225,7 +226,7 @@ pub fn verdict_comes_true(
   claim result
 
   spec tie = Tie { first, second, length, is_reversed }
-  proof integers_are_consistent(array)
+  proof integers_compare_as_usual(array)
   verdict = if is_reversed {
     array.why_refused_reversed(first, second, length)
   } else {

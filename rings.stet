@@ -2,8 +2,8 @@
 // the whole array.
 part proofs/rings
 
-import ./groupings { group_is_listed, group_of }
 import ./forest { is_attached }
+import ./groupings { group_is_listed, group_of }
 
 pub type Rings {
   next: List<Int>,

@@ -70,12 +70,21 @@ proof fn withdrawal_keeps_writes<T: Owned + Equal>(
         writes_are_facts(after.cells, facts)
         spec shown = write_shown(after.grouping(), after.cells.writes, position) else 0
         if after.log[shown].statement is :set(source, _) {
-          spec was_shown = write_shown(before.grouping(), before.cells.writes, position) else 0
-          likeness_of_writes(before.log, before.log[was_shown], after.log[shown], declaration)
+          likeness_spreads(
+            before.log,
+            write_shown(before.grouping(), before.cells.writes, position),
+            turn_in(before.log, after.log[shown]),
+            turn_in(before.log, declaration),
+          )
         }
       }
     }
   }
+}
+
+// The turn at which a log has this declaration.
+spec fn turn_in<T: Owned>(log: [Declaration<T>], declaration: Declaration<T>) -> Size? {
+  Size.of(try log.find_where(each => identical(each, declaration)))
 }
 
 proof fn groups_split<T: Owned + Equal>(before: EquatedArray<T>, after: EquatedArray<T>) {

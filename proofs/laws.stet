@@ -59,14 +59,16 @@ proof fn no_more_free(one: EquatedArray<Int>, other: EquatedArray<Int>) {
   )
 }
 
-proof fn integers_are_consistent(array: EquatedArray<Int>) {
+// Their `==` is consistent, and is all that `agree` and `differ` mean.
+proof fn integers_compare_as_usual(array: EquatedArray<Int>) {
   claim has_consistent_equality(array.declarations())
   claim every a: Int {
     every b: Int { agree(a, b) == (a == b) and differ(a, b) == (a != b) }
   }
 }
 
-proof fn floats_are_consistent(array: EquatedArray<F64>) {
+// The same, for the words that the law about floats uses.
+proof fn floats_compare_as_usual(array: EquatedArray<F64>) {
   claim has_consistent_equality(array.declarations())
   claim every a: F64 {
     every b: F64 { agree(a, b) == (a == b) }
@@ -109,7 +111,7 @@ proof fn conflict_leaves_no_room(array: EquatedArray<Int>, tie: Tie, a: Int, b: 
   require array.would_conflict(tie, a, b)
   claim not array.has_room_for(tie)
 
-  integers_are_consistent(array)
+  integers_compare_as_usual(array)
 }
 
 proof fn accepted_tie_has_no_conflict(
@@ -122,7 +124,7 @@ proof fn accepted_tie_has_no_conflict(
     every b in 0..before.size() { not before.would_conflict(tie, a, b) }
   }
 
-  integers_are_consistent(before)
+  integers_compare_as_usual(before)
 }
 
 // The second array has the first one's declarations, but for the writes in a position's group.
