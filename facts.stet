@@ -4,10 +4,10 @@ part proofs/facts
 
 import ./cells { Cells, growth_is_seen, joins_make_groups, part_is_seen, writes_reach_roots }
 import ./declarations { Declaration, Statement }
-import ./equated { Tie }
 import ./forest { trees_grew_since }
 import ./groupings { honors, includes, is_storable }
 import ./paths { Hop, honors_turn, is_implied_by }
+import ./ties { Tie }
 
 // A declaration without its number or its value.
 pub spec type Fact = tie(Tie) | write(Int)

@@ -1,6 +1,9 @@
 // Writes a fragment, by checking all of its values and then setting them one at a time.
 part of equated
 
+import ./equality { are_alike, are_equal, differ }
+import ./forest { Forest }
+
 // Writes a fragment's values to the positions from `start` on, each as `set` does. A cell that's
 // none is a hole, and writes nothing. If any value is refused, none is written.
 pub fn EquatedArray.set_fragment(edit self, start: Int, take fragment: List<T?>) fails Refusal {

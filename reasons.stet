@@ -1,6 +1,16 @@
 // The three questions that a user can ask of an array, and their answers.
 part of equated
 
+import ./cells { Cells, block_is_part }
+import ./declarations { written }
+import ./equality { are_alike, has_consistent_equality }
+import ./facts {
+  fact_of, facts_of, facts_with, follows_has_declared_joins, has_declared_joins, hops_are_declared,
+  joins_are_declared, places_match, writes_are_facts,
+}
+import ./forest { is_root }
+import ./groupings { honors, includes }
+
 // One link of a chain. The tie connects these two positions by itself, perhaps through its own
 // overlap. Each step starts where the last one ended, no position is visited twice, and no two
 // steps in a row cite the same tie.

@@ -2,6 +2,9 @@
 // others again.
 part of equated
 
+import ./blocks { turn_reopens }
+import ./facts { fact_is_undone, fact_of, facts_of, writes_are_facts }
+
 // Why a withdrawal was refused: this is the first number given that no standing declaration has.
 pub data NotStanding { number: Int }
 

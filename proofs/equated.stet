@@ -1,5 +1,15 @@
-// The lemmas behind the claims in equated.stet.
+// The lemmas behind the claims in equated.stet and its other parts.
 part of equated
+
+import ../cells {
+  Cells, are_logged, is_merged, keeps_values, value_shown, write_shown, writes_reach_roots,
+}
+import ../counting { count_at_most }
+import ../equality { are_alike, has_consistent_equality, likeness_spreads }
+import ../facts {
+  facts_make_groups, facts_of, follows, ties_are_facts, write_is_shown, writes_are_facts,
+}
+import ../groupings { firsts, includes, is_first, is_storable }
 
 proof fn writes_are_logged<T: Owned>(cells: Cells, log: [Declaration<T>]) {
   require follows(cells, facts_of(log))

@@ -1,0 +1,169 @@
+// Gives a write or a tie the next turn, by changing the cells and then adding it to the log. Every
+// declaration comes through here, when it's first made and when a withdrawal makes it again.
+part of equated
+
+import ./blocks { turn_ends }
+import ./declarations { value_at }
+import ./equality { are_alike, are_equal, differ }
+import ./facts { facts_of, places_match, refusal_follows, tie_follows, write_follows }
+import ./forest { Forest }
+import ./logarithm { log2 }
+import ./mirror
+
+// It would take centuries of calls to reach the largest Int. The numbers would then stop there,
+// since a tie or a write mustn't panic, or be refused without a conflict.
+fn EquatedArray.next_number(self) -> Int { @last_number.saturating_add(1) }
+
+// Gives a write the next turn. If it isn't checked, its value isn't compared.
+fn EquatedArray.add_write(edit self, number: Int, position: Int, take value: T, is_checked: Bool)
+    fails Refusal {
+  proved require @comes_next(number)
+  claim (fails :out_of_range) == not (0 <= position < @size())
+  claim (fails :already_known(_))
+    == (is_checked and (old self).known(position) is some(known) and differ(known, old value))
+  claim if fails :already_known(named) { named == position }
+  claim never fails :conflict(_, _)
+  claim @grouping() == old @grouping()
+  claim every p in 0..@size() {
+    if succeeds and (old self).known(position) is none and @are_tied(p, position) {
+      identical(@known(p), some(old value))
+    } else {
+      identical(@known(p), (old self).known(p))
+    }
+  }
+
+  claim if succeeds {
+    @appends(old self, number, :set(position, old value))
+  } else {
+    identical(self, old self)
+  }
+
+  claim if is_checked and succeeds { are_alike(@known(position), some(old value)) }
+  claim if is_checked and (old self).shows_every_write() { @shows_every_write() }
+  claim Forest.parent.calls.size <= log2(old @size()) + 1
+  claim Forest.root.calls.size <= 1 and @block_joins() == old @block_joins()
+
+  if not (0 <= position < @size()) { fail :out_of_range }
+  root = @cells.root(position)
+  if @cells.writes[root] is some(turn) {
+    if is_checked and value_at(@log, turn) is some(known) and not are_equal(known, value) {
+      fail :already_known(position)
+    }
+  } else {
+    @cells.write(root, @log.size)
+  }
+
+  proof write_follows((old self).cells, @cells, facts_of(@log), position, @log.size)
+  proof turn_ends(@blocks, @cells.forest, @log.size)
+  @last_number = max(@last_number, number)
+  @log.push(Declaration { number, statement: :set(position, value) })
+  prove facts_of(@log) == facts_of(old @log) + [:write(position)]
+}
+
+// Gives a tie the next turn. If it isn't checked, no values are compared.
+fn EquatedArray.add_tie(
+  edit self,
+  number: Int,
+  first: Int,
+  second: Int,
+  length: Int,
+  is_reversed: Bool,
+  is_checked: Bool,
+) fails Refusal {
+  spec tie = Tie { first, second, length, is_reversed }
+  proved require @comes_next(number)
+  claim (fails :out_of_range) == not tie.fits(@size())
+  claim never fails :already_known(_)
+  claim @size() == old @size()
+  claim if fails :conflict(a, b) { is_checked and (old self).would_conflict(tie, a, b) }
+  claim if succeeds {
+    @adds(tie, old self) and (not is_checked or @keeps_values_of(old self))
+  } else {
+    @reads_like(old self)
+  }
+
+  claim if succeeds {
+    @appends(
+      old self,
+      number,
+      if is_reversed { :tie_reversed(first, second, length) } else { :tie(first, second, length) },
+    )
+  } else {
+    @has_declarations_of(old self)
+  }
+
+  claim if is_checked { @keeps_writes_of(old self) }
+
+  claim if succeeds {
+    Forest.root.calls.size <= 16 * (1 + @block_joins() - old @block_joins())
+  } else {
+    Forest.root.calls.size <= 6 * max(length, 0) and @block_joins() == old @block_joins()
+  }
+
+  start = @second_start(first, second, length, is_reversed) else fail :out_of_range
+  proof places_match(tie, @size())
+  @blocks.tie(edit @cells, first, start, length, @log, is_checked) catch conflict {
+    proof refusal_follows((old self).cells, @cells, facts_of(@log))
+    fail :conflict(conflict.a, conflict.b)
+  }
+
+  proof tie_follows((old self).cells, @cells, facts_of(@log), tie)
+  @last_number = max(@last_number, number)
+  @log.push(Declaration {
+    number,
+    statement: if is_reversed {
+      :tie_reversed(first, second, length)
+    } else {
+      :tie(first, second, length)
+    },
+  })
+
+  prove facts_of(@log) == facts_of(old @log) + [:tie(tie)]
+  proof if is_checked {
+    values_are_kept(old self, self)
+    tie_keeps_writes(old self, self)
+  }
+}
+
+// Returns the place where a tie's second stretch starts, or none if either is outside the array.
+fn EquatedArray.second_start(
+  self,
+  first: Int,
+  second: Int,
+  length: Int,
+  is_reversed: Bool,
+) -> Int? {
+  if not (@has_stretch(first, length) and @has_stretch(second, length)) { return none }
+  if is_reversed { mirror.reversed_start(second, length, @size()) } else { second }
+}
+
+fn EquatedArray.has_stretch(self, start: Int, length: Int) -> Bool {
+  start >= 0 and length >= 0 and start <= @size() - length
+}
+
+// The claims are written in terms of these definitions, which are never compiled.
+
+// The numbers start at 1 or more, and rise as far as the last one that was given out.
+spec fn are_numbered<T: Owned>(log: [Declaration<T>], last_number: Int) -> Bool {
+  last_number >= 0
+    and (every declaration in log { 1 <= declaration.number <= last_number })
+    and every j in 0..log.size {
+      every i in 0..j { comes_after(log[j].number, log[i].number) }
+    }
+}
+
+spec fn comes_after(number: Int, earlier: Int) -> Bool { number > earlier or number == max_number }
+
+spec fn EquatedArray.comes_next(self, number: Int) -> Bool {
+  number >= 1 and every declaration in @log { comes_after(number, declaration.number) }
+}
+
+spec fn EquatedArray.appends(
+  self,
+  before: EquatedArray<T>,
+  number: Int,
+  statement: Statement<T>,
+) -> Bool {
+  identical(@log, before.log + [Declaration { number, statement }])
+    and @last_number == max(before.last_number, number)
+}
