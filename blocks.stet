@@ -15,6 +15,7 @@ import ./declarations { Declaration }
 import ./forest { Forest, is_attached, join_count, past_is_kept }
 import ./groupings { connects, honors, includes, is_implied }
 import ./logarithm { log2 }
+import ./lookups { are_few_lookups, lookups_per_refused_cell }
 
 // Blocks are 8, 64, 512... cells wide. Using every power of two was slower on a million cells, and
 // took nearly three times the memory.
@@ -78,11 +79,7 @@ pub fn Blocks.tie<T: Owned + Equal>(
       and is_implied(before, first, second, length, cells.roots())
   }
 
-  claim if succeeds {
-    Forest.root.calls.size <= 2 * growth * (1 + @joins() - old @joins())
-  } else {
-    Forest.root.calls.size <= 6 * max(length, 0) and @joins() == old @joins()
-  }
+  claim are_few_lookups(Forest.root.calls.size, succeeds, length, @joins() - old @joins())
 
   depth = @make_levels(cells, length, proof_only(log.size))
   spec made = @levels
@@ -189,7 +186,10 @@ fn tie_through<T: Owned + Equal>(
 
   // Even with nothing to skip, the lookups are in proportion to the length. Naming the outcome
   // means that the limit on a whole block only has to be proved as the call ends.
-  claim if fails { Forest.root.calls.size <= 6 * max(length, 0) }
+  claim if fails {
+    Forest.root.calls.size <= lookups_per_refused_cell * max(length, 0)
+  }
+
   claim if length == width_after(levels, levels.size) and (succeeds or fails) {
     Forest.root.calls.size <= 3 * length - 3
   }

@@ -89,9 +89,13 @@ pub proof fn only_what_stands_counts<T: Owned + Equal>(array: EquatedArray<T>) {
   }
 }
 
-// A tie's work is counted in lookups, which are calls of `Forest.root`. Beyond its first 16, an
-// accepted tie only makes more by joining blocks, and an array has few such joins to make.
+// An accepted tie only makes many lookups by joining blocks (see lookups.stet), and an array has
+// few such joins to make.
 pub spec fn EquatedArray.block_joins(self) -> Int { @blocks.joins() }
+
+pub spec fn EquatedArray.joins_since(self, before: EquatedArray<T>) -> Int {
+  @block_joins() - before.block_joins()
+}
 
 pub proof fn block_joins_are_few<T: Owned + Equal>(array: EquatedArray<T>) {
   claim 0 <= 3 * array.block_joins() <= 2 * array.size() * (log2(array.size()) + 1)

@@ -19,6 +19,7 @@ import ./facts { facts_of, follows }
 import ./forest { Forest }
 import ./groupings { firsts, group_is_listed, group_of }
 import ./logarithm { log2 }
+import ./lookups { are_few_lookups }
 
 const max_number = Int.max_value()
 
@@ -228,18 +229,13 @@ pub fn EquatedArray.tie(edit self, first: Int, second: Int, length: Int) fails R
   }
 
   claim if succeeds {
-    Forest.root.calls.size <= 16 * (1 + @block_joins() - old @block_joins())
-  } else {
-    Forest.root.calls.size <= 6 * max(length, 0) and @block_joins() == old @block_joins()
-  }
-
-  claim if succeeds {
     @declares(:tie(first, second, length), old self)
   } else {
     @has_declarations_of(old self)
   }
 
   claim @keeps_writes_of(old self)
+  claim are_few_lookups(Forest.root.calls.size, succeeds, length, @joins_since(old self))
 
   @add_tie(@next_number(), first, second, length, is_reversed: false, is_checked: true)
 }
@@ -260,18 +256,13 @@ pub fn EquatedArray.tie_reversed(edit self, first: Int, second: Int, length: Int
   }
 
   claim if succeeds {
-    Forest.root.calls.size <= 16 * (1 + @block_joins() - old @block_joins())
-  } else {
-    Forest.root.calls.size <= 6 * max(length, 0) and @block_joins() == old @block_joins()
-  }
-
-  claim if succeeds {
     @declares(:tie_reversed(first, second, length), old self)
   } else {
     @has_declarations_of(old self)
   }
 
   claim @keeps_writes_of(old self)
+  claim are_few_lookups(Forest.root.calls.size, succeeds, length, @joins_since(old self))
 
   @add_tie(@next_number(), first, second, length, is_reversed: true, is_checked: true)
 }

@@ -11,6 +11,7 @@ import ./facts
 import ./forest { Forest }
 import ./groupings { firsts, group_of, includes, is_first }
 import ./logarithm { log2 }
+import ./lookups { are_few_lookups, lookups_per_join, lookups_per_refused_cell }
 
 // A generic function is only proved for the types that it's given, and an importer's release proves
 // some of the claims again for its own. So give it the kinds of value whose `==` differs.
@@ -65,11 +66,12 @@ pub fn make(edit array: EquatedArray<Int>, call: Call) {
     if extends(other, old array) and call.holds_in(other) { succeeds and extends(other, array) }
   }
 
-  claim if succeeds {
-    Forest.root.calls.size <= 16 * (1 + array.block_joins() - (old array).block_joins())
-  } else {
-    Forest.root.calls.size <= 6 * array.size() and array.block_joins() == (old array).block_joins()
-  }
+  claim are_few_lookups(
+    Forest.root.calls.size,
+    succeeds,
+    array.size(),
+    array.joins_since(old array),
+  )
 
   proof integers_compare_as_usual(array)
   match call {
@@ -292,12 +294,16 @@ fn read_alike(one: EquatedArray<Int>, other: EquatedArray<Int>) -> Bool {
 // for each that's refused. Returns how many were.
 pub fn ties_are_quick(edit array: EquatedArray<Int>, calls: [Call]) -> Int {
   spec n = (old array).size()
-  claim Forest.root.calls.size <= 16 * calls.size + 11 * n * (log2(n) + 1) + 6 * n * result
+  spec refusal_limit = lookups_per_refused_cell * n
+
+  // The 11 is two thirds of `lookups_per_join`, rounded up (see `block_joins_are_few`).
+  claim Forest.root.calls.size
+    <= lookups_per_join * calls.size + 11 * n * (log2(n) + 1) + refusal_limit * result
 
   var refusals = 0
   for done, call in calls {
     invariant Forest.root.calls.size
-      <= 16 * (done + array.block_joins() - (old array).block_joins()) + 6 * n * refusals
+      <= lookups_per_join * (done + array.joins_since(old array)) + refusal_limit * refusals
 
     make(edit array, call) catch _ { refusals += 1 }
   }

@@ -8,6 +8,7 @@ import ./equality { are_alike, are_equal, differ }
 import ./facts { facts_of, places_match, refusal_follows, tie_follows, write_follows }
 import ./forest { Forest }
 import ./logarithm { log2 }
+import ./lookups { are_few_lookups }
 import ./mirror
 
 // It would take centuries of calls to reach the largest Int. The numbers would then stop there,
@@ -93,12 +94,7 @@ fn EquatedArray.add_tie(
   }
 
   claim if is_checked { @keeps_writes_of(old self) }
-
-  claim if succeeds {
-    Forest.root.calls.size <= 16 * (1 + @block_joins() - old @block_joins())
-  } else {
-    Forest.root.calls.size <= 6 * max(length, 0) and @block_joins() == old @block_joins()
-  }
+  claim are_few_lookups(Forest.root.calls.size, succeeds, length, @joins_since(old self))
 
   start = @second_start(first, second, length, is_reversed) else fail :out_of_range
   proof places_match(tie, @size())
