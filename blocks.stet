@@ -46,13 +46,13 @@ pub fn Blocks.new() -> Blocks {
 pub fn Blocks.tie<T: Owned + Equal>(
   edit self,
   edit cells: Cells,
-  first: Int,
-  second: Int,
+  place: Int,
+  facing: Int,
   length: Int,
   log: [Declaration<T>],
   is_checked: Bool,
 ) fails Conflict {
-  require 0 <= first <= 2 * cells.size() - length, 0 <= second <= 2 * cells.size() - length
+  require 0 <= place <= 2 * cells.size() - length, 0 <= facing <= 2 * cells.size() - length
   proved require cells.is_before(log.size) and are_logged(cells.writes, log)
   proved require @agrees_with(cells.forest, log.size)
   spec before = (old cells).roots()
@@ -61,7 +61,7 @@ pub fn Blocks.tie<T: Owned + Equal>(
   claim if succeeds {
     @agrees_with(cells.forest, log.size + 1)
       and cells.is_within(log.size)
-      and cells.adds_part_of(old cells, log.size, first, second, length)
+      and cells.adds_part_of(old cells, log.size, place, facing, length)
   } else {
     @agrees_with(cells.forest, log.size)
       and cells.is_before(log.size)
@@ -70,13 +70,13 @@ pub fn Blocks.tie<T: Owned + Equal>(
 
   claim if fails Conflict { a, b } {
     cells.roots() == before
-      and connects(before, first, second, length, a, b)
+      and connects(before, place, facing, length, a, b)
       and cells.disagree(before, log, a, b)
   } else {
     is_merged(cells.roots(), before)
       and (not is_checked or keeps_values(before, cells.roots(), cells.writes, log))
-      and honors(cells.roots(), first, second, length)
-      and is_implied(before, first, second, length, cells.roots())
+      and honors(cells.roots(), place, facing, length)
+      and is_implied(before, place, facing, length, cells.roots())
   }
 
   claim are_few_lookups(Forest.root.calls.size, succeeds, length, @joins() - old @joins())
@@ -86,8 +86,8 @@ pub fn Blocks.tie<T: Owned + Equal>(
   tie_through(
     edit @levels[..depth],
     edit cells,
-    first,
-    second,
+    place,
+    facing,
     length,
     log,
     is_checked,
@@ -100,7 +100,7 @@ pub fn Blocks.tie<T: Owned + Equal>(
     fail conflict
   }
 
-  proof part_is_seen(cells, old cells, log.size, first, second, length)
+  proof part_is_seen(cells, old cells, log.size, place, facing, length)
   proof all_grew(@levels, made, depth, log.size)
   proof still_agree(made, before, cells.roots())
   proof turn_ends(self, cells.forest, log.size)
@@ -151,13 +151,13 @@ fn Blocks.make_levels(edit self, cells: Cells, length: Int, turn: ProofOnly<Int>
 fn tie_through<T: Owned + Equal>(
   edit levels: [Level],
   edit cells: Cells,
-  first: Int,
-  second: Int,
+  place: Int,
+  facing: Int,
   length: Int,
   log: [Declaration<T>],
   is_checked: Bool,
 ) fails Conflict {
-  require 0 <= first <= 2 * cells.size() - length, 0 <= second <= 2 * cells.size() - length
+  require 0 <= place <= 2 * cells.size() - length, 0 <= facing <= 2 * cells.size() - length
   require levels.size <= max_levels
   proved require widens(levels) and (levels.is_empty() or levels[levels.size - 1].width <= length)
   proved require length <= width_after(levels, levels.size)
@@ -167,15 +167,15 @@ fn tie_through<T: Owned + Equal>(
   decreases levels.size
 
   claim cells.writes == old cells.writes and cells.is_within(log.size) and (is_checked or succeeds)
-  claim cells.adds_part_of(old cells, log.size, first, second, length)
+  claim cells.adds_part_of(old cells, log.size, place, facing, length)
   claim have_grown(levels, old levels, log.size) and are_before(levels, log.size + 1)
   claim if fails Conflict { a, b } {
-    connects(before, first, second, length, a, b) and cells.disagree(before, log, a, b)
+    connects(before, place, facing, length, a, b) and cells.disagree(before, log, a, b)
   } else {
     is_merged(cells.roots(), before)
       and (not is_checked or keeps_values(before, cells.roots(), cells.writes, log))
-      and honors(cells.roots(), first, second, length)
-      and is_implied(before, first, second, length, cells.roots())
+      and honors(cells.roots(), place, facing, length)
+      and is_implied(before, place, facing, length, cells.roots())
       and all_agree(levels, cells.roots())
   }
 
@@ -195,7 +195,7 @@ fn tie_through<T: Owned + Equal>(
   }
 
   if levels.is_empty() {
-    return cells.join_stretches(first, second, length, log, is_checked)
+    return cells.join_stretches(place, facing, length, log, is_checked)
   }
 
   top = levels.size - 1
@@ -204,20 +204,20 @@ fn tie_through<T: Owned + Equal>(
   spec var passes = 0
   spec var covered = 0
   proof values_stay(before, cells.writes, log)
-  proof tie_begins(cells, log.size, first, second, length)
+  proof tie_begins(cells, log.size, place, facing, length)
   while done < length {
     invariant have_grown(levels, old levels, log.size) and are_before(levels, log.size + 1)
     invariant all_agree(levels, cells.roots())
     invariant cells.writes == old cells.writes and cells.is_within(log.size)
-    invariant cells.adds_part_of(old cells, log.size, first, second, length)
+    invariant cells.adds_part_of(old cells, log.size, place, facing, length)
 
     // The first `done` cells are tied.
-    invariant 0 <= done <= length and honors(cells.roots(), first, second, done)
+    invariant 0 <= done <= length and honors(cells.roots(), place, facing, done)
 
     // So far nothing is tied that the tie doesn't imply.
     invariant is_merged(cells.roots(), before)
       and (not is_checked or keeps_values(before, cells.roots(), cells.writes, log))
-      and is_implied(before, first, second, length, cells.roots())
+      and is_implied(before, place, facing, length, cells.roots())
 
     // There are at most `growth` passes, and each keeps within both limits on lookups.
     invariant 0 <= passes <= growth and covered == passes * width and done == min(covered, length)
@@ -227,19 +227,19 @@ fn tie_through<T: Owned + Equal>(
     decreases length - done
 
     offset = min(done, length - width)  // The last block overlaps the one before it.
-    a = levels[top].forest.root(first + offset)
-    b = levels[top].forest.root(second + offset)
+    a = levels[top].forest.root(place + offset)
+    b = levels[top].forest.root(facing + offset)
     spec start = cells.roots()
     spec blocks = levels[top].forest.roots()
     proof pass_fits(passes, width, covered)
-    proof part_is_implied(before, first, second, length, start, offset, width)
+    proof part_is_implied(before, place, facing, length, start, offset, width)
     if a != b {
-      proof block_is_part(old cells, cells, log.size, first, second, length, offset, width)
+      proof block_is_part(old cells, cells, log.size, place, facing, length, offset, width)
       tie_through(
         edit levels[..top],
         edit cells,
-        first + offset,
-        second + offset,
+        place + offset,
+        facing + offset,
         width,
         log,
         is_checked,
@@ -255,15 +255,15 @@ fn tie_through<T: Owned + Equal>(
         levels[top].forest.roots(),
         width,
         cells.roots(),
-        first + offset,
-        second + offset,
+        place + offset,
+        facing + offset,
       )
     } else {
-      proof one_tree_is_tied(blocks, width, start, first + offset, second + offset)
+      proof one_tree_is_tied(blocks, width, start, place + offset, facing + offset)
     }
 
-    proof still_honors(start, cells.roots(), first, second, done)
-    proof honors_further(cells.roots(), first, second, done, offset, width)
+    proof still_honors(start, cells.roots(), place, facing, done)
+    proof honors_further(cells.roots(), place, facing, done, offset, width)
     done = offset + width
     spec passes += 1
     spec covered += width

@@ -1,8 +1,8 @@
 // Counts the cells that a tie visits, by giving it new ones, where each visit makes a join. Real
 // callers can't do that, since they have to prove that the blocks agree with the cells.
-fn Blocks.visits(edit self, first: Int, second: Int, length: Int) -> Int {
+fn Blocks.visits(edit self, place: Int, facing: Int, length: Int) -> Int {
   var cells = Cells.new(4000)
-  @tie(edit cells, first, second, length, List<Declaration<Int>>(), is_checked: true)
+  @tie(edit cells, place, facing, length, List<Declaration<Int>>(), is_checked: true)
   4000 - cells.counts.free
 }
 

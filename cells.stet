@@ -93,12 +93,12 @@ pub fn Cells.write(edit self, root: Int, turn: Size) {
 pub fn Cells.erase(edit self, position: Int, turn: Size) {
   require 0 <= position < @size()
   proved require @forest.is_before(turn)
-  spec place = (old self).roots()[position]
+  spec group_root = (old self).roots()[position]
 
   claim @has_joins_of(old self)
   claim @writes
-    == if (old @writes)[place] == turn {
-      (old @writes).with_item_at(place, none)
+    == if (old @writes)[group_root] == turn {
+      (old @writes).with_item_at(group_root, none)
     } else {
       old @writes
     }
@@ -213,44 +213,44 @@ fn Cells.unite(edit self, a: Int, b: Int, first: Int, second: Int, turn: Size) {
 // before the conflict stay joined until the caller rolls back.
 pub fn Cells.join_stretches<T: Owned + Equal>(
   edit self,
-  first: Int,
-  second: Int,
+  place: Int,
+  facing: Int,
   length: Int,
   log: [Declaration<T>],
   is_checked: Bool,
 ) fails Conflict {
-  require 0 <= first <= 2 * @size() - length, 0 <= second <= 2 * @size() - length
+  require 0 <= place <= 2 * @size() - length, 0 <= facing <= 2 * @size() - length
   proved require @is_within(log.size) and are_logged(@writes, log)
   spec before = old @roots()
 
   claim @writes == old @writes and @is_within(log.size)
-  claim @adds_part_of(old self, log.size, first, second, length)
+  claim @adds_part_of(old self, log.size, place, facing, length)
   claim is_merged(@roots(), before)
   claim if is_checked { fails or keeps_values(before, @roots(), @writes, log) } else { succeeds }
   claim Forest.root.calls.size <= 2 * max(length, 0)
   claim if fails Conflict { a, b } {
-    connects(before, first, second, length, a, b) and @disagree(before, log, a, b)
+    connects(before, place, facing, length, a, b) and @disagree(before, log, a, b)
   } else {
-    honors(@roots(), first, second, length) and is_implied(before, first, second, length, @roots())
+    honors(@roots(), place, facing, length) and is_implied(before, place, facing, length, @roots())
   }
 
   for offset in 0..length {
-    invariant is_merged(@roots(), before) and honors(@roots(), first, second, offset)
+    invariant is_merged(@roots(), before) and honors(@roots(), place, facing, offset)
 
     // So far nothing is tied that the tie doesn't imply.
-    invariant is_implied(before, first, second, length, @roots())
+    invariant is_implied(before, place, facing, length, @roots())
     invariant Forest.root.calls.size <= 2 * offset
 
-    p = position_at(first + offset, @size())
-    q = position_at(second + offset, @size())
-    prove connects(before, first, second, length, p, q) by {
+    p = position_at(place + offset, @size())
+    q = position_at(facing + offset, @size())
+    prove connects(before, place, facing, length, p, q) by {
       prove every labels: List<Int> {
-        if honors(labels, first, second, length) { honors_at(labels, first, second, offset) }
+        if honors(labels, place, facing, length) { honors_at(labels, place, facing, offset) }
       }
     }
 
     spec start = @roots()
-    proof pair_is_part(old self, self, log.size, first, second, length, offset, p, q)
+    proof pair_is_part(old self, self, log.size, place, facing, length, offset, p, q)
     @join(p, q, log, is_checked)
     proof join_merges(before, start, @roots(), start[p], start[q])
     proof if is_checked { values_are_still_kept(before, start, @roots(), @writes, log) }
@@ -344,14 +344,14 @@ pub spec fn Cells.adds_part_of(
   self,
   earlier: Cells,
   turn: Int,
-  first: Int,
-  second: Int,
+  place: Int,
+  facing: Int,
   length: Int,
 ) -> Bool {
   opaque
 
   @grew_from(earlier, turn) and every i in earlier.rings.merges.size..@rings.merges.size {
-    connects_alone(@size(), first, second, length, @rings.merges[i].0, @rings.merges[i].1)
+    connects_alone(@size(), place, facing, length, @rings.merges[i].0, @rings.merges[i].1)
   }
 }
 

@@ -78,7 +78,7 @@ pub spec fn ties_hold(facts: [Fact], labels: [Int]) -> Bool {
   }
 }
 
-// The place where a tie's second stretch starts (see mirror.stet).
-pub spec fn second_place(tie: Tie, size: Int) -> Int {
+// The place that faces a tie's first position (see mirror.stet).
+pub spec fn facing_place(tie: Tie, size: Int) -> Int {
   if tie.is_reversed { 2 * size - tie.second - tie.length } else { tie.second }
 }

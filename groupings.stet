@@ -39,26 +39,26 @@ pub spec fn label_at(labels: [Int], place: Int) -> Int? {
 }
 
 // The two stretches' cells are grouped with each other at this distance from their starts.
-pub spec fn honors_at(labels: [Int], first: Int, second: Int, offset: Int) -> Bool {
-  label_at(labels, first + offset) == label_at(labels, second + offset)
+pub spec fn honors_at(labels: [Int], place: Int, facing: Int, offset: Int) -> Bool {
+  label_at(labels, place + offset) == label_at(labels, facing + offset)
 }
 
-pub spec fn honors(labels: [Int], first: Int, second: Int, length: Int) -> Bool {
-  every offset in 0..length { honors_at(labels, first, second, offset) }
+pub spec fn honors(labels: [Int], place: Int, facing: Int, length: Int) -> Bool {
+  every offset in 0..length { honors_at(labels, place, facing, offset) }
 }
 
 // A chain through the groups in `before` and the tie connects positions a and b.
-pub spec fn connects(before: [Int], first: Int, second: Int, length: Int, a: Int, b: Int) -> Bool {
+pub spec fn connects(before: [Int], place: Int, facing: Int, length: Int, a: Int, b: Int) -> Bool {
   0 <= a < before.size and 0 <= b < before.size and every labels: List<Int> {
-    if includes(labels, before) and honors(labels, first, second, length) { labels[a] == labels[b] }
+    if includes(labels, before) and honors(labels, place, facing, length) { labels[a] == labels[b] }
   }
 }
 
 // The tie connects positions a and b by itself, in an array of this size.
 pub spec fn connects_alone(
   size: Int,
-  first: Int,
-  second: Int,
+  place: Int,
+  facing: Int,
   length: Int,
   a: Int,
   b: Int,
@@ -66,7 +66,7 @@ pub spec fn connects_alone(
   opaque
 
   every labels: List<Int> {
-    if labels.size == size and honors(labels, first, second, length) {
+    if labels.size == size and honors(labels, place, facing, length) {
       labels.get(a) == labels.get(b)
     }
   }
@@ -74,9 +74,9 @@ pub spec fn connects_alone(
 
 // A chain through the groups in `before` and the tie connects any two positions that `after` has in
 // one group.
-pub spec fn is_implied(before: [Int], first: Int, second: Int, length: Int, after: [Int]) -> Bool {
+pub spec fn is_implied(before: [Int], place: Int, facing: Int, length: Int, after: [Int]) -> Bool {
   every labels: List<Int> {
-    if includes(labels, before) and honors(labels, first, second, length) {
+    if includes(labels, before) and honors(labels, place, facing, length) {
       includes(labels, after)
     }
   }

@@ -1,6 +1,9 @@
 // Stretches are addressed by places in the array followed by its mirror image. The array "abc" has
 // the six places "abccba". Reading the array backward is reading its image forward, so the rest of
 // the package needs only one kind of tie.
+//
+// That kind is always given as `place, facing, length`: it ties `place + k` to `facing + k`, for
+// each `k` below `length`. The names `first` and `second` are kept for positions in the array.
 
 // Returns the array's position that's seen at a place.
 pub fn position_at(place: Size, size: Size) -> Int {

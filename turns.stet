@@ -96,9 +96,9 @@ fn EquatedArray.add_tie(
   claim if is_checked { @keeps_writes_of(old self) }
   claim are_few_lookups(Forest.root.calls.size, succeeds, length, @joins_since(old self))
 
-  start = @second_start(first, second, length, is_reversed) else fail :out_of_range
+  facing = @second_start(first, second, length, is_reversed) else fail :out_of_range
   proof places_match(tie, @size())
-  @blocks.tie(edit @cells, first, start, length, @log, is_checked) catch conflict {
+  @blocks.tie(edit @cells, first, facing, length, @log, is_checked) catch conflict {
     proof refusal_follows((old self).cells, @cells, facts_of(@log))
     fail :conflict(conflict.a, conflict.b)
   }

@@ -1,9 +1,9 @@
 // The lemmas behind the claims in blocks.stet.
 part of blocks
 
-proof fn still_honors(before: [Int], after: [Int], first: Int, second: Int, length: Int) {
-  require includes(after, before), honors(before, first, second, length)
-  claim honors(after, first, second, length)
+proof fn still_honors(before: [Int], after: [Int], place: Int, facing: Int, length: Int) {
+  require includes(after, before), honors(before, place, facing, length)
+  claim honors(after, place, facing, length)
 }
 
 proof fn still_agrees(blocks: [Int], width: Int, before: [Int], after: [Int]) {
@@ -43,31 +43,31 @@ proof fn joined_blocks_agree(
 
 proof fn honors_further(
   labels: [Int],
-  first: Int,
-  second: Int,
+  place: Int,
+  facing: Int,
   done: Int,
   offset: Int,
   width: Int,
 ) {
   require 0 <= offset <= done,
-    honors(labels, first, second, done),
-    honors(labels, first + offset, second + offset, width)
-  claim honors(labels, first, second, offset + width)
+    honors(labels, place, facing, done),
+    honors(labels, place + offset, facing + offset, width)
+  claim honors(labels, place, facing, offset + width)
 }
 
 proof fn part_is_implied(
   before: [Int],
-  first: Int,
-  second: Int,
+  place: Int,
+  facing: Int,
   length: Int,
   now: [Int],
   offset: Int,
   width: Int,
 ) {
-  require 0 <= offset <= length - width, is_implied(before, first, second, length, now)
+  require 0 <= offset <= length - width, is_implied(before, place, facing, length, now)
   claim every labels: List<Int> {
-    if includes(labels, before) and honors(labels, first, second, length) {
-      includes(labels, now) and honors(labels, first + offset, second + offset, width)
+    if includes(labels, before) and honors(labels, place, facing, length) {
+      includes(labels, now) and honors(labels, place + offset, facing + offset, width)
     }
   }
 }

@@ -163,16 +163,16 @@ proof fn nothing_is_added(cells: Cells, turn: Int, a: Int, b: Int) {
   claim cells.adds_pair(cells, turn, a, b)
 }
 
-pub proof fn tie_begins(cells: Cells, turn: Int, first: Int, second: Int, length: Int) {
-  claim cells.adds_part_of(cells, turn, first, second, length)
+pub proof fn tie_begins(cells: Cells, turn: Int, place: Int, facing: Int, length: Int) {
+  claim cells.adds_part_of(cells, turn, place, facing, length)
 }
 
 proof fn pair_is_part(
   start: Cells,
   now: Cells,
   turn: Int,
-  first: Int,
-  second: Int,
+  place: Int,
+  facing: Int,
   length: Int,
   offset: Int,
   p: Int,
@@ -180,52 +180,52 @@ proof fn pair_is_part(
 ) {
   spec size = now.size()
 
-  require now.adds_part_of(start, turn, first, second, length), 0 <= offset < length
-  require p == if first + offset < size { first + offset } else { 2 * size - 1 - first - offset }
-  require q == if second + offset < size { second + offset } else { 2 * size - 1 - second - offset }
+  require now.adds_part_of(start, turn, place, facing, length), 0 <= offset < length
+  require p == if place + offset < size { place + offset } else { 2 * size - 1 - place - offset }
+  require q == if facing + offset < size { facing + offset } else { 2 * size - 1 - facing - offset }
 
   claim every later: Cells {
-    if later.adds_pair(now, turn, p, q) { later.adds_part_of(start, turn, first, second, length) }
+    if later.adds_pair(now, turn, p, q) { later.adds_part_of(start, turn, place, facing, length) }
   }
 
   prove every labels: List<Int> {
-    if honors(labels, first, second, length) { honors_at(labels, first, second, offset) }
+    if honors(labels, place, facing, length) { honors_at(labels, place, facing, offset) }
   }
 
-  prove connects_alone(size, first, second, length, p, q)
-    and connects_alone(size, first, second, length, q, p)
+  prove connects_alone(size, place, facing, length, p, q)
+    and connects_alone(size, place, facing, length, q, p)
 }
 
 pub proof fn block_is_part(
   start: Cells,
   now: Cells,
   turn: Int,
-  first: Int,
-  second: Int,
+  place: Int,
+  facing: Int,
   length: Int,
   offset: Int,
   width: Int,
 ) {
   spec size = now.size()
 
-  require now.adds_part_of(start, turn, first, second, length), 0 <= offset <= length - width
+  require now.adds_part_of(start, turn, place, facing, length), 0 <= offset <= length - width
 
   claim every later: Cells {
-    if later.adds_part_of(now, turn, first + offset, second + offset, width) {
-      later.adds_part_of(start, turn, first, second, length)
+    if later.adds_part_of(now, turn, place + offset, facing + offset, width) {
+      later.adds_part_of(start, turn, place, facing, length)
     }
   }
 
   prove every labels: List<Int> {
-    if honors(labels, first, second, length) {
-      honors(labels, first + offset, second + offset, width)
+    if honors(labels, place, facing, length) {
+      honors(labels, place + offset, facing + offset, width)
     }
   }
 
   prove every a: Int {
     every b: Int {
-      if connects_alone(size, first + offset, second + offset, width, a, b) {
-        connects_alone(size, first, second, length, a, b)
+      if connects_alone(size, place + offset, facing + offset, width, a, b) {
+        connects_alone(size, place, facing, length, a, b)
       }
     }
   }
@@ -245,14 +245,14 @@ pub proof fn part_is_seen(
   cells: Cells,
   earlier: Cells,
   turn: Int,
-  first: Int,
-  second: Int,
+  place: Int,
+  facing: Int,
   length: Int,
 ) {
-  require cells.adds_part_of(earlier, turn, first, second, length)
+  require cells.adds_part_of(earlier, turn, place, facing, length)
   claim cells.grew_from(earlier, turn)
   claim every i in earlier.joins().size..cells.joins().size {
-    connects_alone(cells.size(), first, second, length, cells.joins()[i].from, cells.joins()[i].to)
+    connects_alone(cells.size(), place, facing, length, cells.joins()[i].from, cells.joins()[i].to)
   }
 }
 

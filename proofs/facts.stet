@@ -6,7 +6,7 @@ pub proof fn places_match(tie: Tie, size: Int) {
   require tie.fits(size)
   claim every labels: List<Int> {
     if labels.size == size {
-      tie.holds_in(labels) == honors(labels, tie.first, second_place(tie, size), tie.length)
+      tie.holds_in(labels) == honors(labels, tie.first, facing_place(tie, size), tie.length)
     }
   }
 }
@@ -15,11 +15,11 @@ pub proof fn joins_are_declared(before: Cells, after: Cells, facts: [Fact], tie:
   spec size = after.size()
 
   require has_declared_joins(before, facts), tie.fits(size)
-  require after.adds_part_of(before, facts.size, tie.first, second_place(tie, size), tie.length)
+  require after.adds_part_of(before, facts.size, tie.first, facing_place(tie, size), tie.length)
 
   claim has_declared_joins(after, facts + [:tie(tie)])
 
-  part_is_seen(after, before, facts.size, tie.first, second_place(tie, size), tie.length)
+  part_is_seen(after, before, facts.size, tie.first, facing_place(tie, size), tie.length)
   places_match(tie, size)
   prove every i in before.joins().size..after.joins().size {
     tie.connects(size, after.joins()[i].from, after.joins()[i].to)
@@ -33,7 +33,7 @@ pub proof fn tie_follows(before: Cells, after: Cells, facts: [Fact], tie: Tie) {
     tie.fits(size),
     tie.holds_in(after.roots()),
     after.is_within(facts.size)
-  require after.adds_part_of(before, facts.size, tie.first, second_place(tie, size), tie.length)
+  require after.adds_part_of(before, facts.size, tie.first, facing_place(tie, size), tie.length)
 
   claim follows(after, facts + [:tie(tie)])
 
