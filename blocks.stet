@@ -8,8 +8,8 @@
 part proofs/blocks
 
 import ./cells {
-  Cells, Conflict, are_logged, block_is_part, is_merged, keeps_values, part_is_seen, tie_begins,
-  turn_is_undone, values_are_still_kept, values_stay,
+  Cells, Conflict, OnConflict, are_logged, block_is_part, is_merged, keeps_values, part_is_seen,
+  tie_begins, turn_is_undone, values_are_still_kept, values_stay,
 }
 import ./declarations { Declaration }
 import ./forest { Forest, is_attached, join_count, past_is_kept }
@@ -50,14 +50,14 @@ pub fn Blocks.tie<T: Owned + Equal>(
   facing: Int,
   length: Int,
   log: [Declaration<T>],
-  is_checked: Bool,
+  on_conflict: OnConflict,
 ) fails Conflict {
   require 0 <= place <= 2 * cells.size() - length, 0 <= facing <= 2 * cells.size() - length
   proved require cells.is_before(log.size) and are_logged(cells.writes, log)
   proved require @agrees_with(cells.forest, log.size)
   spec before = (old cells).roots()
 
-  claim cells.writes == old cells.writes and (is_checked or succeeds)
+  claim cells.writes == old cells.writes and (on_conflict is :refuse or succeeds)
   claim if succeeds {
     @agrees_with(cells.forest, log.size + 1)
       and cells.is_within(log.size)
@@ -74,7 +74,7 @@ pub fn Blocks.tie<T: Owned + Equal>(
       and cells.disagree(before, log, a, b)
   } else {
     is_merged(cells.roots(), before)
-      and (not is_checked or keeps_values(before, cells.roots(), cells.writes, log))
+      and (on_conflict is :ignore or keeps_values(before, cells.roots(), cells.writes, log))
       and honors(cells.roots(), place, facing, length)
       and is_implied(before, place, facing, length, cells.roots())
   }
@@ -90,7 +90,7 @@ pub fn Blocks.tie<T: Owned + Equal>(
     facing,
     length,
     log,
-    is_checked,
+    on_conflict,
   ) catch conflict {
     spec (tried, joined) = (cells, @levels)
     proof past_still_agrees(made, (old cells).forest, joined, cells.forest, log.size)
@@ -155,7 +155,7 @@ fn tie_through<T: Owned + Equal>(
   facing: Int,
   length: Int,
   log: [Declaration<T>],
-  is_checked: Bool,
+  on_conflict: OnConflict,
 ) fails Conflict {
   require 0 <= place <= 2 * cells.size() - length, 0 <= facing <= 2 * cells.size() - length
   require levels.size <= max_levels
@@ -166,14 +166,16 @@ fn tie_through<T: Owned + Equal>(
   spec before = (old cells).roots()
   decreases levels.size
 
-  claim cells.writes == old cells.writes and cells.is_within(log.size) and (is_checked or succeeds)
+  claim cells.writes == old cells.writes
+    and cells.is_within(log.size)
+    and (on_conflict is :refuse or succeeds)
   claim cells.adds_part_of(old cells, log.size, place, facing, length)
   claim have_grown(levels, old levels, log.size) and are_before(levels, log.size + 1)
   claim if fails Conflict { a, b } {
     connects(before, place, facing, length, a, b) and cells.disagree(before, log, a, b)
   } else {
     is_merged(cells.roots(), before)
-      and (not is_checked or keeps_values(before, cells.roots(), cells.writes, log))
+      and (on_conflict is :ignore or keeps_values(before, cells.roots(), cells.writes, log))
       and honors(cells.roots(), place, facing, length)
       and is_implied(before, place, facing, length, cells.roots())
       and all_agree(levels, cells.roots())
@@ -195,7 +197,7 @@ fn tie_through<T: Owned + Equal>(
   }
 
   if levels.is_empty() {
-    return cells.join_stretches(place, facing, length, log, is_checked)
+    return cells.join_stretches(place, facing, length, log, on_conflict)
   }
 
   top = levels.size - 1
@@ -216,7 +218,7 @@ fn tie_through<T: Owned + Equal>(
 
     // So far nothing is tied that the tie doesn't imply.
     invariant is_merged(cells.roots(), before)
-      and (not is_checked or keeps_values(before, cells.roots(), cells.writes, log))
+      and (on_conflict is :ignore or keeps_values(before, cells.roots(), cells.writes, log))
       and is_implied(before, place, facing, length, cells.roots())
 
     // There are at most `growth` passes, and each keeps within both limits on lookups.
@@ -242,9 +244,9 @@ fn tie_through<T: Owned + Equal>(
         facing + offset,
         width,
         log,
-        is_checked,
+        on_conflict,
       )
-      proof if is_checked {
+      proof if on_conflict is :refuse {
         values_are_still_kept(before, start, cells.roots(), cells.writes, log)
       }
 

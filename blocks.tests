@@ -2,7 +2,7 @@
 // callers can't do that, since they have to prove that the blocks agree with the cells.
 fn Blocks.visits(edit self, place: Int, facing: Int, length: Int) -> Int {
   var cells = Cells.new(4000)
-  @tie(edit cells, place, facing, length, List<Declaration<Int>>(), is_checked: true)
+  @tie(edit cells, place, facing, length, List<Declaration<Int>>(), on_conflict: :refuse)
   4000 - cells.counts.free
 }
 

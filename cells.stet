@@ -29,6 +29,15 @@ pub data Counts { groups: Size, free: Size }
 // Two positions whose groups can't be joined, because they hold different values.
 pub data Conflict { a: Int, b: Int }
 
+// What a tie or a write does if it would give one group two different values.
+pub type OnConflict =
+  // It fails. Every call that a user makes does this.
+  | refuse
+  // It compares no values, and so goes ahead. A withdrawal makes the other declarations again in
+  // this way, so that they all stay even if the user's `==` is inconsistent. And `why_refused`
+  // finishes a refused tie on a copy, to find the chain between the two values.
+  | ignore
+
 pub fn Cells.new(size: Size) -> Cells {
   claim result.roots() == range_list(0, size) and result.is_before(0)
   claim every write in result.writes { write is none }
@@ -111,14 +120,13 @@ pub fn Cells.erase(edit self, position: Int, turn: Size) {
   proof present_is_settled(@forest, @writes)
 }
 
-// Puts two positions in one group, at the turn that follows the log. Their values are only compared
-// if the join is checked.
+// Puts two positions in one group, at the turn that follows the log.
 pub fn Cells.join<T: Owned + Equal>(
   edit self,
   first: Int,
   second: Int,
   log: [Declaration<T>],
-  is_checked: Bool,
+  on_conflict: OnConflict,
 ) fails Conflict {
   require 0 <= first < @size(), 0 <= second < @size()
   proved require @is_within(log.size) and are_logged(@writes, log)
@@ -127,7 +135,7 @@ pub fn Cells.join<T: Owned + Equal>(
   claim @writes == old @writes
     and @is_within(log.size)
     and @adds_pair(old self, log.size, first, second)
-  claim if is_checked { keeps_values(before, @roots(), @writes, log) } else { succeeds }
+  claim if on_conflict is :refuse { keeps_values(before, @roots(), @writes, log) } else { succeeds }
   claim Forest.root.calls.size == 2
   claim if fails Conflict { a, b } {
     @roots() == before
@@ -145,7 +153,7 @@ pub fn Cells.join<T: Owned + Equal>(
   proof nothing_is_added(self, log.size, first, second)
   if a == b { return }
 
-  if is_checked and @writes[a] is some(x) and @writes[b] is some(y) {
+  if on_conflict is :refuse and @writes[a] is some(x) and @writes[b] is some(y) {
     if value_at(log, x) is some(one)
         and value_at(log, y) is some(other)
         and not are_equal(one, other) {
@@ -154,7 +162,7 @@ pub fn Cells.join<T: Owned + Equal>(
   }
 
   @unite(a, b, first, second, log.size)
-  proof if is_checked { join_keeps_values(before, @roots(), @writes, log, a, b) }
+  proof if on_conflict is :refuse { join_keeps_values(before, @roots(), @writes, log, a, b) }
 }
 
 // Joins the groups of two positions, whose roots are a and b.
@@ -217,7 +225,7 @@ pub fn Cells.join_stretches<T: Owned + Equal>(
   facing: Int,
   length: Int,
   log: [Declaration<T>],
-  is_checked: Bool,
+  on_conflict: OnConflict,
 ) fails Conflict {
   require 0 <= place <= 2 * @size() - length, 0 <= facing <= 2 * @size() - length
   proved require @is_within(log.size) and are_logged(@writes, log)
@@ -226,7 +234,12 @@ pub fn Cells.join_stretches<T: Owned + Equal>(
   claim @writes == old @writes and @is_within(log.size)
   claim @adds_part_of(old self, log.size, place, facing, length)
   claim is_merged(@roots(), before)
-  claim if is_checked { fails or keeps_values(before, @roots(), @writes, log) } else { succeeds }
+  claim if on_conflict is :refuse {
+    fails or keeps_values(before, @roots(), @writes, log)
+  } else {
+    succeeds
+  }
+
   claim Forest.root.calls.size <= 2 * max(length, 0)
   claim if fails Conflict { a, b } {
     connects(before, place, facing, length, a, b) and @disagree(before, log, a, b)
@@ -251,9 +264,9 @@ pub fn Cells.join_stretches<T: Owned + Equal>(
 
     spec start = @roots()
     proof pair_is_part(old self, self, log.size, place, facing, length, offset, p, q)
-    @join(p, q, log, is_checked)
+    @join(p, q, log, on_conflict)
     proof join_merges(before, start, @roots(), start[p], start[q])
-    proof if is_checked { values_are_still_kept(before, start, @roots(), @writes, log) }
+    proof if on_conflict is :refuse { values_are_still_kept(before, start, @roots(), @writes, log) }
   }
 }
 

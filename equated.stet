@@ -211,7 +211,7 @@ pub fn EquatedArray.set(edit self, position: Int, take value: T) fails Refusal {
   claim Forest.parent.calls.size <= log2(old @size()) + 1
   claim Forest.root.calls.size <= 1 and @block_joins() == old @block_joins()
 
-  @add_write(@next_number(), position, value, is_checked: true)
+  @add_write(@next_number(), position, value, on_conflict: :refuse)
 }
 
 // Declares that the stretch that starts at `second` repeats the one that starts at `first`. They
@@ -237,7 +237,7 @@ pub fn EquatedArray.tie(edit self, first: Int, second: Int, length: Int) fails R
   claim @keeps_writes_of(old self)
   claim are_few_lookups(Forest.root.calls.size, succeeds, length, @joins_since(old self))
 
-  @add_tie(@next_number(), first, second, length, is_reversed: false, is_checked: true)
+  @add_tie(@next_number(), first, second, length, is_reversed: false, on_conflict: :refuse)
 }
 
 // Declares that the stretch that starts at `second` mirrors the one that starts at `first`. Each is
@@ -264,5 +264,5 @@ pub fn EquatedArray.tie_reversed(edit self, first: Int, second: Int, length: Int
   claim @keeps_writes_of(old self)
   claim are_few_lookups(Forest.root.calls.size, succeeds, length, @joins_since(old self))
 
-  @add_tie(@next_number(), first, second, length, is_reversed: true, is_checked: true)
+  @add_tie(@next_number(), first, second, length, is_reversed: true, on_conflict: :refuse)
 }

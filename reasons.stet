@@ -86,12 +86,12 @@ fn EquatedArray.verdict(self, first: Int, second: Int, length: Int, is_reversed:
   facing = @second_start(first, second, length, is_reversed) else return :out_of_range
   var trial = copy @cells
   proof places_match(tie, @size())
-  trial.join_stretches(first, facing, length, @log, is_checked: true) catch conflict {
+  trial.join_stretches(first, facing, length, @log, on_conflict: :refuse) catch conflict {
     spec stopped = trial
     proof block_is_part(@cells, trial, @log.size, first, facing, length, 0, length)
 
     // Making the tie regardless connects the two writes.
-    trial.join_stretches(first, facing, length, @log, is_checked: false) catch _ { never }
+    trial.join_stretches(first, facing, length, @log, on_conflict: :ignore) catch _ { never }
     proof follows_has_declared_joins(@cells, facts_of(@log))
     proof joins_are_declared(@cells, trial, facts_of(@log), tie)
     prove includes(trial.roots(), stopped.roots()) and includes(stopped.roots(), @grouping())

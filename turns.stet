@@ -3,6 +3,7 @@
 part of equated
 
 import ./blocks { turn_ends }
+import ./cells { OnConflict }
 import ./declarations { value_at }
 import ./equality { are_alike, are_equal, differ }
 import ./facts { facts_of, places_match, refusal_follows, tie_follows, write_follows }
@@ -15,13 +16,20 @@ import ./mirror
 // since a tie or a write mustn't panic, or be refused without a conflict.
 fn EquatedArray.next_number(self) -> Int { @last_number.saturating_add(1) }
 
-// Gives a write the next turn. If it isn't checked, its value isn't compared.
-fn EquatedArray.add_write(edit self, number: Int, position: Int, take value: T, is_checked: Bool)
-    fails Refusal {
+// Gives a write the next turn.
+fn EquatedArray.add_write(
+  edit self,
+  number: Int,
+  position: Int,
+  take value: T,
+  on_conflict: OnConflict,
+) fails Refusal {
   proved require @comes_next(number)
   claim (fails :out_of_range) == not (0 <= position < @size())
   claim (fails :already_known(_))
-    == (is_checked and (old self).known(position) is some(known) and differ(known, old value))
+    == (on_conflict is :refuse
+      and (old self).known(position) is some(known)
+      and differ(known, old value))
   claim if fails :already_known(named) { named == position }
   claim never fails :conflict(_, _)
   claim @grouping() == old @grouping()
@@ -39,15 +47,17 @@ fn EquatedArray.add_write(edit self, number: Int, position: Int, take value: T, 
     identical(self, old self)
   }
 
-  claim if is_checked and succeeds { are_alike(@known(position), some(old value)) }
-  claim if is_checked and (old self).shows_every_write() { @shows_every_write() }
+  claim if on_conflict is :refuse and succeeds { are_alike(@known(position), some(old value)) }
+  claim if on_conflict is :refuse and (old self).shows_every_write() { @shows_every_write() }
   claim Forest.parent.calls.size <= log2(old @size()) + 1
   claim Forest.root.calls.size <= 1 and @block_joins() == old @block_joins()
 
   if not (0 <= position < @size()) { fail :out_of_range }
   root = @cells.root(position)
   if @cells.writes[root] is some(turn) {
-    if is_checked and value_at(@log, turn) is some(known) and not are_equal(known, value) {
+    if on_conflict is :refuse
+        and value_at(@log, turn) is some(known)
+        and not are_equal(known, value) {
       fail :already_known(position)
     }
   } else {
@@ -61,7 +71,7 @@ fn EquatedArray.add_write(edit self, number: Int, position: Int, take value: T, 
   prove facts_of(@log) == facts_of(old @log) + [:write(position)]
 }
 
-// Gives a tie the next turn. If it isn't checked, no values are compared.
+// Gives a tie the next turn.
 fn EquatedArray.add_tie(
   edit self,
   number: Int,
@@ -69,16 +79,19 @@ fn EquatedArray.add_tie(
   second: Int,
   length: Int,
   is_reversed: Bool,
-  is_checked: Bool,
+  on_conflict: OnConflict,
 ) fails Refusal {
   spec tie = Tie { first, second, length, is_reversed }
   proved require @comes_next(number)
   claim (fails :out_of_range) == not tie.fits(@size())
   claim never fails :already_known(_)
   claim @size() == old @size()
-  claim if fails :conflict(a, b) { is_checked and (old self).would_conflict(tie, a, b) }
+  claim if fails :conflict(a, b) {
+    on_conflict is :refuse and (old self).would_conflict(tie, a, b)
+  }
+
   claim if succeeds {
-    @adds(tie, old self) and (not is_checked or @keeps_values_of(old self))
+    @adds(tie, old self) and (on_conflict is :ignore or @keeps_values_of(old self))
   } else {
     @reads_like(old self)
   }
@@ -93,12 +106,12 @@ fn EquatedArray.add_tie(
     @has_declarations_of(old self)
   }
 
-  claim if is_checked { @keeps_writes_of(old self) }
+  claim if on_conflict is :refuse { @keeps_writes_of(old self) }
   claim are_few_lookups(Forest.root.calls.size, succeeds, length, @joins_since(old self))
 
   facing = @second_start(first, second, length, is_reversed) else fail :out_of_range
   proof places_match(tie, @size())
-  @blocks.tie(edit @cells, first, facing, length, @log, is_checked) catch conflict {
+  @blocks.tie(edit @cells, first, facing, length, @log, on_conflict) catch conflict {
     proof refusal_follows((old self).cells, @cells, facts_of(@log))
     fail :conflict(conflict.a, conflict.b)
   }
@@ -115,7 +128,7 @@ fn EquatedArray.add_tie(
   })
 
   prove facts_of(@log) == facts_of(old @log) + [:tie(tie)]
-  proof if is_checked {
+  proof if on_conflict is :refuse {
     values_are_kept(old self, self)
     tie_keeps_writes(old self, self)
   }

@@ -190,10 +190,10 @@ fn EquatedArray.redo(edit self, take undone: List<Declaration<T>>, withdrawn: Se
     {
       match take statement {
         :tie(first, second, length) =>
-          @add_tie(number, first, second, length, is_reversed: false, is_checked: false)
+          @add_tie(number, first, second, length, is_reversed: false, on_conflict: :ignore)
         :tie_reversed(first, second, length) =>
-          @add_tie(number, first, second, length, is_reversed: true, is_checked: false)
-        :set(position, value) => @add_write(number, position, value, is_checked: false)
+          @add_tie(number, first, second, length, is_reversed: true, on_conflict: :ignore)
+        :set(position, value) => @add_write(number, position, value, on_conflict: :ignore)
       }
     } catch _ {
       never
