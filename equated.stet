@@ -28,7 +28,7 @@ pub type EquatedArray<T: Owned + Equal> {
   cells: Cells,
   blocks: Blocks,
   log: List<Declaration<T>>,
-  last_number: Int,
+  last_number: Int,  // The highest that was ever given out, whether or not it still stands.
 }
   claim @cells.is_before(@log.size) and @blocks.agrees_with(@cells.forest, @log.size)
   claim follows(@cells, facts_of(@log)) and are_logged(@cells.writes, @log)
@@ -237,7 +237,8 @@ pub fn EquatedArray.tie(edit self, first: Int, second: Int, length: Int) fails R
   claim @keeps_writes_of(old self)
   claim are_few_lookups(Forest.root.calls.size, succeeds, length, @joins_since(old self))
 
-  @add_tie(@next_number(), first, second, length, is_reversed: false, on_conflict: :refuse)
+  number = @next_number()
+  @add_tie(Declaration { number, statement: :tie(first, second, length) }, on_conflict: :refuse)
 }
 
 // Declares that the stretch that starts at `second` mirrors the one that starts at `first`. Each is
@@ -264,5 +265,9 @@ pub fn EquatedArray.tie_reversed(edit self, first: Int, second: Int, length: Int
   claim @keeps_writes_of(old self)
   claim are_few_lookups(Forest.root.calls.size, succeeds, length, @joins_since(old self))
 
-  @add_tie(@next_number(), first, second, length, is_reversed: true, on_conflict: :refuse)
+  number = @next_number()
+  @add_tie(
+    Declaration { number, statement: :tie_reversed(first, second, length) },
+    on_conflict: :refuse,
+  )
 }

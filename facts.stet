@@ -7,17 +7,13 @@ import ./declarations { Declaration, Statement }
 import ./forest { trees_grew_since }
 import ./groupings { honors, includes, is_storable }
 import ./paths { Hop, honors_turn, is_implied_by }
-import ./ties { Tie }
+import ./ties { Tie, tie_of }
 
 // A declaration without its number or its value.
 pub spec type Fact = tie(Tie) | write(Int)
 
 pub spec fn fact_of<T: Owned>(statement: Statement<T>) -> Fact {
-  match statement {
-    :tie(first, second, length) => :tie(Tie { first, second, length, is_reversed: false })
-    :tie_reversed(first, second, length) => :tie(Tie { first, second, length, is_reversed: true })
-    :set(position, _) => :write(position)
-  }
+  if statement is :set(position, _) { :write(position) } else { :tie(tie_of(statement)) }
 }
 
 pub spec fn facts_of<T: Owned>(log: [Declaration<T>]) -> [Fact] {

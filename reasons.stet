@@ -10,6 +10,7 @@ import ./facts {
 }
 import ./forest { is_root }
 import ./groupings { honors, includes }
+import ./ties { tie_of }
 
 // One link of a chain. The tie connects these two positions by itself, perhaps through its own
 // overlap. Each step starts where the last one ended, no position is visited twice, and no two
@@ -68,7 +69,7 @@ pub fn EquatedArray.why_refused(self, first: Int, second: Int, length: Int) -> V
   claim @is_verdict_on(Tie { first, second, length, is_reversed: false }, result)
   claim terminates
 
-  @verdict(first, second, length, is_reversed: false)
+  @verdict(:tie(first, second, length))
 }
 
 // The same, for `tie_reversed`.
@@ -76,26 +77,27 @@ pub fn EquatedArray.why_refused_reversed(self, first: Int, second: Int, length: 
   claim @is_verdict_on(Tie { first, second, length, is_reversed: true }, result)
   claim terminates
 
-  @verdict(first, second, length, is_reversed: true)
+  @verdict(:tie_reversed(first, second, length))
 }
 
-fn EquatedArray.verdict(self, first: Int, second: Int, length: Int, is_reversed: Bool) -> Verdict {
-  spec tie = Tie { first, second, length, is_reversed }
+fn EquatedArray.verdict(self, statement: Statement<T>) -> Verdict {
+  proved require statement is not :set(_, _)
+  spec tie = tie_of(statement)
   claim @is_verdict_on(tie, result)
 
-  facing = @second_start(first, second, length, is_reversed) else return :out_of_range
+  (place, facing, length) = @places_of(statement) else return :out_of_range
   var trial = copy @cells
   proof places_match(tie, @size())
-  trial.join_stretches(first, facing, length, @log, on_conflict: :refuse) catch conflict {
+  trial.join_stretches(place, facing, length, @log, on_conflict: :refuse) catch conflict {
     spec stopped = trial
-    proof block_is_part(@cells, trial, @log.size, first, facing, length, 0, length)
+    proof block_is_part(@cells, trial, @log.size, place, facing, length, 0, length)
 
     // Making the tie regardless connects the two writes.
-    trial.join_stretches(first, facing, length, @log, on_conflict: :ignore) catch _ { never }
+    trial.join_stretches(place, facing, length, @log, on_conflict: :ignore) catch _ { never }
     proof follows_has_declared_joins(@cells, facts_of(@log))
     proof joins_are_declared(@cells, trial, facts_of(@log), tie)
     prove includes(trial.roots(), stopped.roots()) and includes(stopped.roots(), @grouping())
-    prove includes(trial.roots(), @grouping()) and honors(trial.roots(), first, facing, length)
+    prove includes(trial.roots(), @grouping()) and honors(trial.roots(), place, facing, length)
     prove @would_conflict(tie, conflict.a, conflict.b)
     return :conflict(@clash(trial, conflict.a, conflict.b, proof_only(tie)))
   }

@@ -1,5 +1,6 @@
 // Gives a write or a tie the next turn, by changing the cells and then adding it to the log. Every
-// declaration comes through here, when it's first made and when a withdrawal makes it again.
+// declaration comes through here, when it's first made and when a withdrawal makes it again. It
+// then keeps its number, which mustn't lower `last_number`, or a later one would be reused.
 part of equated
 
 import ./blocks { turn_ends }
@@ -11,6 +12,7 @@ import ./forest { Forest }
 import ./logarithm { log2 }
 import ./lookups { are_few_lookups }
 import ./mirror
+import ./ties { tie_of }
 
 // It would take centuries of calls to reach the largest Int. The numbers would then stop there,
 // since a tie or a write mustn't panic, or be refused without a conflict.
@@ -66,23 +68,17 @@ fn EquatedArray.add_write(
 
   proof write_follows((old self).cells, @cells, facts_of(@log), position, @log.size)
   proof turn_ends(@blocks, @cells.forest, @log.size)
-  @last_number = max(@last_number, number)
+  @last_number = max(@last_number, number)  // It may be an old one, made again.
   @log.push(Declaration { number, statement: :set(position, value) })
   prove facts_of(@log) == facts_of(old @log) + [:write(position)]
 }
 
-// Gives a tie the next turn.
-fn EquatedArray.add_tie(
-  edit self,
-  number: Int,
-  first: Int,
-  second: Int,
-  length: Int,
-  is_reversed: Bool,
-  on_conflict: OnConflict,
-) fails Refusal {
-  spec tie = Tie { first, second, length, is_reversed }
-  proved require @comes_next(number)
+// Gives a tie the next turn. It's inline because a caller mostly knows which kind of tie it has,
+// and testing that again makes a short tie a few percent slower.
+inline fn EquatedArray.add_tie(edit self, take declaration: Declaration<T>, on_conflict: OnConflict)
+    fails Refusal {
+  proved require @comes_next(declaration.number) and declaration.statement is not :set(_, _)
+  spec tie = tie_of(old declaration.statement)
   claim (fails :out_of_range) == not tie.fits(@size())
   claim never fails :already_known(_)
   claim @size() == old @size()
@@ -97,36 +93,24 @@ fn EquatedArray.add_tie(
   }
 
   claim if succeeds {
-    @appends(
-      old self,
-      number,
-      if is_reversed { :tie_reversed(first, second, length) } else { :tie(first, second, length) },
-    )
+    @appends(old self, old declaration.number, old declaration.statement)
   } else {
     @has_declarations_of(old self)
   }
 
   claim if on_conflict is :refuse { @keeps_writes_of(old self) }
-  claim are_few_lookups(Forest.root.calls.size, succeeds, length, @joins_since(old self))
+  claim are_few_lookups(Forest.root.calls.size, succeeds, tie.length, @joins_since(old self))
 
-  facing = @second_start(first, second, length, is_reversed) else fail :out_of_range
+  (place, facing, length) = @places_of(declaration.statement) else fail :out_of_range
   proof places_match(tie, @size())
-  @blocks.tie(edit @cells, first, facing, length, @log, on_conflict) catch conflict {
+  @blocks.tie(edit @cells, place, facing, length, @log, on_conflict) catch conflict {
     proof refusal_follows((old self).cells, @cells, facts_of(@log))
     fail :conflict(conflict.a, conflict.b)
   }
 
   proof tie_follows((old self).cells, @cells, facts_of(@log), tie)
-  @last_number = max(@last_number, number)
-  @log.push(Declaration {
-    number,
-    statement: if is_reversed {
-      :tie_reversed(first, second, length)
-    } else {
-      :tie(first, second, length)
-    },
-  })
-
+  @last_number = max(@last_number, declaration.number)  // It may be an old one, made again.
+  @log.push(declaration)
   prove facts_of(@log) == facts_of(old @log) + [:tie(tie)]
   proof if on_conflict is :refuse {
     values_are_kept(old self, self)
@@ -134,16 +118,15 @@ fn EquatedArray.add_tie(
   }
 }
 
-// Returns the place where a tie's second stretch starts, or none if either is outside the array.
-fn EquatedArray.second_start(
-  self,
-  first: Int,
-  second: Int,
-  length: Int,
-  is_reversed: Bool,
-) -> Int? {
+// Returns a tie's `place`, `facing` and `length` (see mirror.stet), or none if either stretch is
+// outside the array.
+fn EquatedArray.places_of(self, statement: Statement<T>) -> (Int, Int, Int)? {
+  proved require statement is not :set(_, _)
+
+  :tie(first, second, length) | :tie_reversed(first, second, length) = statement else never
   if not (@has_stretch(first, length) and @has_stretch(second, length)) { return none }
-  if is_reversed { mirror.reversed_start(second, length, @size()) } else { second }
+  if statement is :tie(_, _, _) { return (first, second, length) }
+  (first, mirror.reversed_start(second, length, @size()), length)
 }
 
 fn EquatedArray.has_stretch(self, start: Int, length: Int) -> Bool {

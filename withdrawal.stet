@@ -185,15 +185,11 @@ fn EquatedArray.redo(edit self, take undone: List<Declaration<T>>, withdrawn: Se
     Declaration { number, statement } = take (undone.pop() else never)
     if withdrawn.has(number) { continue }
 
-    // These were accepted along with more, so they can't conflict now. Not comparing their values
-    // again means that they all stay, even if the user's `==` is inconsistent.
+    // These were accepted along with more, so they can't conflict now.
     {
       match take statement {
-        :tie(first, second, length) =>
-          @add_tie(number, first, second, length, is_reversed: false, on_conflict: :ignore)
-        :tie_reversed(first, second, length) =>
-          @add_tie(number, first, second, length, is_reversed: true, on_conflict: :ignore)
         :set(position, value) => @add_write(number, position, value, on_conflict: :ignore)
+        tie => @add_tie(Declaration { number, statement: tie }, on_conflict: :ignore)
       }
     } catch _ {
       never
