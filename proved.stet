@@ -1,4 +1,8 @@
 // This file is only here for its proofs. The package's users can't import it.
+//
+// A claim about one call is on that call, in equated.stet or one of its parts. This file has those
+// claims proved for more types of value, and then states the laws about several calls, such as that
+// their order doesn't matter. The laws' lemmas are in proofs/laws.stet.
 part proofs/laws
 
 import ./counting { count_at_most }
