@@ -1,6 +1,6 @@
 #!/bin/sh
 # Runs each program in README.md as it's shown there, and compares what it prints with the text
-# block that follows it, if there is one.
+# block that follows it. A program that has none fails.
 set -eu
 
 . test/support/new_program.sh
@@ -15,6 +15,5 @@ awk -v folder="$folder" '
 for program in "$folder"/*.stet; do
   cp "$program" src/main.stet
   stet run >printed.txt
-  expected=${program%.stet}.txt
-  if [ -f "$expected" ]; then diff "$expected" printed.txt; fi
+  diff "${program%.stet}.txt" printed.txt
 done
