@@ -9,8 +9,8 @@
 // - A claim that a value shows, or is kept, says `are_alike`, which also holds for a NaN.
 // - A claim that's about three values at once needs `has_consistent_equality`.
 //
-// `compare` is private, and only there to define the others. proved.stet proves that they mean just
-// what `==` and `!=` do.
+// `compare` is private, and only there to define the others. For the types that it tries,
+// proved.stet proves that `are_equal` and `agree` mean `==`, and that `differ` means `!=`.
 //
 // One claim of `EquatedArray.set` does say `!=`, so that users can rely on it in their own terms. A
 // release doesn't need that claim to rule out panics. It does need those of `add_write`, which a
