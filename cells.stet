@@ -1,4 +1,9 @@
 // The array's positions, one by one: which group each is in, and what each group holds.
+
+// The same line in equated.stet covers this module too, but without this one `stet add` warns users
+// of three guards here (test/importer.sh).
+must not panic
+
 part proofs/cells
 
 import ./declarations { Declaration, value_at, written }
